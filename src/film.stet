@@ -1,0 +1,82 @@
+// The optics of one clear film between two clear media. Lengths are in nanometres.
+import math { tau }
+
+// No material comes near the upper limit, which only keeps the arithmetic from overflowing.
+pub type Index = F64 where it >= 1, "is below 1", it <= 1e6, "is above 1,000,000"
+
+// Degrees from straight on, measured in the medium that the viewer is in.
+pub type Angle = F64 where 0 <= it < 90, "has to be at least 0 and less than 90"
+
+pub type Nanometres = Decimal(3)
+pub type Thickness = Nanometres where it >= 0, "can't be negative"
+pub type Wavelength = Int where 380 <= it <= 780
+pub type Reflectance = F64 where 0 <= it <= 1
+
+// The light and the viewer are both in the medium above.
+pub data Film { above: Index, index: Index, below: Index, angle: Angle }
+
+type Polarisation = s | p
+
+// What one trip through the film does to a wave whose phase turns by δ on the way. These are the
+// entries of the film's characteristic matrix, all multiplied by `scale` so that they stay finite.
+data Crossing { cos: F64, sin_over_normal: F64, scale: F64 = 1 }
+
+// The fraction of unpolarised light that's reflected, counting every bounce inside the film.
+pub fn Film.reflectance(self, thickness: Thickness, wavelength: Wavelength) -> Reflectance {
+  crossing = @crossing(tau * to_float(thickness) / F64(wavelength))
+  unpolarised(polarisation => @polarised_reflectance(polarisation, crossing))
+}
+
+fn to_float(length: Nanometres) -> F64 { F64(length.units) / 1000 }
+
+// Daylight has equal parts of the two polarisations.
+fn unpolarised(reflectance: fn(Polarisation) -> Reflectance) -> Reflectance {
+  (reflectance(:s) + reflectance(:p)) / 2
+}
+
+// (n cos θ)² in a medium of index n, by Snell's law. It's negative past the critical angle, where
+// no ray enters that medium. Written with a sine, it would lose its precision at grazing angles.
+fn Film.normal_squared(self, index: Index) -> F64 {
+  (index - @above) * (index + @above) + square(@above * @angle.to_radians().cos())
+}
+
+// `vacuum_phase` is how far the phase would turn in going straight through as much vacuum.
+fn Film.crossing(self, vacuum_phase: F64) -> Crossing {
+  normal_squared = @normal_squared(@index)
+  if normal_squared == 0 { return Crossing { cos: 1, sin_over_normal: vacuum_phase } }
+
+  normal = normal_squared.abs().sqrt()
+  phase = vacuum_phase * normal
+  if normal_squared > 0 {
+    Crossing { cos: phase.cos_full_range(), sin_over_normal: phase.sin_full_range() / normal }
+  } else {
+    // Past the critical angle the wave dies away, but some of it tunnels through a thin film.
+    Crossing { cos: 1, sin_over_normal: phase.tanh() / normal, scale: 1 / phase.cosh() }
+  }
+}
+
+// This is |r|² from the characteristic matrix (Born and Wolf, Principles of Optics, section 1.6),
+// arranged as a reflected and a transmitted part, neither of which can be negative.
+fn Film.polarised_reflectance(self, polarisation: Polarisation, crossing: Crossing) -> Reflectance {
+  below_squared = @normal_squared(@below)
+  if below_squared <= 0 { return 1 }  // Total internal reflection.
+
+  // Each medium's admittance is n cos θ over its weight.
+  above = @normal_squared(@above).sqrt() / polarisation.weight(@above)
+  below = below_squared.sqrt() / polarisation.weight(@below)
+  weight = polarisation.weight(@index)
+  mismatch = above * below * weight - @normal_squared(@index) / weight
+
+  reflected = square((above - below) * crossing.cos) + square(mismatch * crossing.sin_over_normal)
+  transmitted = 4 * above * below * square(crossing.scale)
+  reflected / (reflected + transmitted)
+}
+
+fn Polarisation.weight(self, index: Index) -> F64 {
+  match self {
+    :s => 1
+    :p => square(index)
+  }
+}
+
+fn square(x: F64) -> F64 { x * x }

@@ -1,0 +1,118 @@
+import math { pi, tau }
+
+const soap = Film { above: 1, index: 1.33, below: 1, angle: 0 }
+
+test "a film with no thickness leaves the bare surface" {
+  expect soap.reflectance(0, 550) == 0
+  expect Film { ..soap, below: 1.5 }.reflectance(0, 550).is_near(0.04, 1e-12)
+}
+
+test "a free film is brightest at a quarter wave, and dark at a half wave" {
+  film = Film { ..soap, index: 1.5 }
+  expect film.reflectance(100, 600).is_near(25.0 / 169, 1e-12)
+  expect film.reflectance(200, 600).is_near(0, 1e-12)
+}
+
+test "an ideal anti-reflection coating reflects nothing" {
+  expect Film { above: 1, index: 1.25, below: 1.5625, angle: 0 }.reflectance(110, 550) < 1e-20
+}
+
+test "at Brewster's angle, only one polarisation is reflected" {
+  glass = Film { above: 1, index: 1.5, below: 1.5, angle: F64.atan(1.5).to_degrees() }
+  expect glass.reflectance(300, 550).is_near(25.0 / 169 / 2, 1e-12)
+}
+
+test "past the critical angle of the medium below, everything is reflected" {
+  film = Film { above: 1.5, index: 1.33, below: 1, angle: 45 }
+  expect film.reflectance(each(0, 100, 5000), 550) == 1
+}
+
+test "light tunnels through a thin gap between prisms, but not a thick one" {
+  gap = Film { above: 1.5, index: 1, below: 1.5, angle: 60 }
+  expect gap.reflectance(1, 550) < 0.001
+  expect gap.reflectance(1_000_000, 550) == 1
+}
+
+test "nothing jumps at the film's own critical angle" {
+  critical = F64.asin(0.5).to_degrees()
+  gap = Film { above: 2, index: 1, below: 2, angle: critical }
+  nearby = Film { ..gap, angle: critical + each(-1e-9, -4e-15, 4e-15, 1e-9) }
+  expect nearby.reflectance(100, 550).is_near(gap.reflectance(100, 550), 1e-8)
+}
+
+test "reflectance is from 0 to 1" (film: Film, thickness: Thickness, wavelength: Wavelength) {
+  expect 0 <= film.reflectance(thickness, wavelength) <= 1
+}
+
+test "reflectance is from 0 to 1 at the ends of every range" {
+  film = Film {
+    above: each(1, 1.5, 1e6),
+    index: each(1, 1.5, 1e6),
+    below: each(1, 1.5, 1e6),
+    angle: each(0, 45, 89.99999999999999),
+  }
+
+  thickness: Thickness = each(0, 0.001, Nanometres.units(Int.max_value()))
+  expect 0 <= film.reflectance(thickness, each(380, 780)) <= 1
+}
+
+test "a phase too large for the ordinary sine still gives a reflectance" {
+  expect 0 <= Film { ..soap, index: 592_780 }.reflectance(918_967_084_291.226, 380) <= 1
+}
+
+data Complex { re: F64, im: F64 = 0 }
+
+Complex is vector
+
+fn Complex.times(self, other: Complex) -> Complex {
+  Complex { re: @re * other.re - @im * other.im, im: @re * other.im + @im * other.re }
+}
+
+fn Complex.norm(self) -> F64 { @re * @re + @im * @im }
+
+fn Complex.over(self, other: Complex) -> Complex {
+  self * Complex { re: other.re, im: -other.im } / other.norm()
+}
+
+// A model that shares nothing with the code: Fresnel's coefficients at each face, and Airy's sum.
+fn airy_reflectance(film: Film, thickness: F64, wavelength: F64) -> F64 {
+  indexes: [F64; 3] = [film.above, film.index, film.below]
+  cosines = indexes.map(index => {
+    rest = 1 - (film.above * (film.angle * pi / 180).sin() / index).powi(2)
+    if rest >= 0 { Complex { re: rest.sqrt() } } else { Complex { re: 0, im: (-rest).sqrt() } }
+  })
+
+  phase = cosines[1] * (2 * tau * film.index * thickness / wavelength)
+  round_trip = Complex { re: phase.re.cos(), im: phase.re.sin() } * (-phase.im).exp()
+
+  var total = 0.0
+  for is_p in [false, true] {
+    faces = [0, 1].map(i => {
+      near = cosines[i] * indexes[if is_p { i + 1 } else { i }]
+      far = cosines[i + 1] * indexes[if is_p { i } else { i + 1 }]
+      (near - far) / (near + far)
+    })
+
+    echo = faces[1] * round_trip
+    total += ((faces[0] + echo) / (Complex { re: 1 } + faces[0] * echo)).norm()
+  }
+
+  total / 2
+}
+
+test "matches Airy's formula" {
+  film = Film {
+    above: each(1, 1.33, 1.9),
+    index: each(1, 1.47, 2.4),
+    below: each(1, 1.33, 3.5),
+    angle: each(0, 20, 50, 85),
+  }
+
+  for thickness in [0, 35, 280, 1900] {
+    for wavelength in [380, 555, 780] {
+      expected = airy_reflectance(film, F64(thickness), F64(wavelength))
+      expect film.reflectance(Nanometres.units(thickness * 1000), wavelength)
+        .is_near(expected, 1e-9)
+    }
+  }
+}

@@ -1,5 +1,6 @@
 // The optics of one clear film between two clear media. Lengths are in nanometres.
 import math { tau }
+import ./spectrum { Reflectance, Spectrum, Wavelength }
 
 // No material comes near the upper limit, which only keeps the arithmetic from overflowing.
 pub type Index = F64 where it >= 1, "is below 1", it <= 1e6, "is above 1,000,000"
@@ -9,8 +10,6 @@ pub type Angle = F64 where 0 <= it < 90, "has to be at least 0 and less than 90"
 
 pub type Nanometres = Decimal(3)
 pub type Thickness = Nanometres where it >= 0, "can't be negative"
-pub type Wavelength = Int where 380 <= it <= 780
-pub type Reflectance = F64 where 0 <= it <= 1
 
 // The light and the viewer are both in the medium above.
 pub data Film { above: Index, index: Index, below: Index, angle: Angle }
@@ -21,8 +20,12 @@ type Polarisation = s | p
 // entries of the film's characteristic matrix, all multiplied by `scale` so that they stay finite.
 data Crossing { cos: F64, sin_over_normal: F64, scale: F64 = 1 }
 
+pub fn Film.spectrum(self, thickness: Thickness) -> Spectrum {
+  Spectrum.of(wavelength => @reflectance(thickness, wavelength))
+}
+
 // The fraction of unpolarised light that's reflected, counting every bounce inside the film.
-pub fn Film.reflectance(self, thickness: Thickness, wavelength: Wavelength) -> Reflectance {
+fn Film.reflectance(self, thickness: Thickness, wavelength: Wavelength) -> Reflectance {
   crossing = @crossing(tau * to_float(thickness) / F64(wavelength))
   unpolarised(polarisation => @polarised_reflectance(polarisation, crossing))
 }

@@ -60,6 +60,13 @@ test "a phase too large for the ordinary sine still gives a reflectance" {
   expect 0 <= Film { ..soap, index: 592_780 }.reflectance(918_967_084_291.226, 380) <= 1
 }
 
+test "a spectrum has each wavelength's reflectance" (film: Film, thickness: Thickness) {
+  spectrum = film.spectrum(thickness)
+  for wavelength in 380..=780 {
+    expect spectrum.at(wavelength) == film.reflectance(thickness, wavelength)
+  }
+}
+
 data Complex { re: F64, im: F64 = 0 }
 
 Complex is vector

@@ -1,0 +1,44 @@
+// Chooses the thicknesses to show, and gives each its colour.
+import ./colour { Colour }
+import ./film { Film, Nanometres, Thickness }
+
+// The upper limit only keeps an image's sizes from overflowing.
+pub type Count = Int where 1 <= it <= 1_000_000_000
+
+// Evenly spaced thicknesses that include both ends. A single step has only the start.
+pub data Sweep { from: Thickness, to: Thickness, steps: Count } where from <= to
+
+pub data Swatch { thickness: Thickness, colour: Colour }
+
+pub fn Sweep.swatches(self, film: Film) -> List<Swatch> {
+  claim result.size == @steps
+  claim result[0].thickness == @from
+  claim if @steps > 1 { result[@steps - 1].thickness == @to }
+  claim every step in 1..@steps { result[step - 1].thickness <= result[step].thickness }
+
+  List.filled_by(@steps, step => {
+    thickness = @thickness_at(step)
+    Swatch { thickness, colour: Colour.of(film.spectrum(thickness)) }
+  })
+}
+
+// Rounds to the nearest thousandth of a nanometre, so the table shows the very thickness that's
+// used.
+fn Sweep.thickness_at(self, step: Int) -> Thickness {
+  require 0 <= step < @steps
+
+  if @steps == 1 { return @from }
+  intervals = @steps - 1
+  offset = (i128(@to.units - @from.units) * step + intervals / 2) / intervals
+  Nanometres.units(@from.units + Int(offset))
+}
+
+// A heading, and then a line for each swatch.
+pub fn table_text(swatches: [Swatch]) -> Text {
+  var text = "thickness_nm  colour\n"
+  for swatch in swatches {
+    text.add("{swatch.thickness.text().pad_start(12)}  {swatch.colour.code()}\n")
+  }
+
+  text
+}

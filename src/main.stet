@@ -1,10 +1,13 @@
 import cli
 import io
+import ./chart
 import ./film { Angle, Film, Index, Thickness }
 import ./swatches { Count, Sweep, table_text }
 
-// Prints the colour that a thin film takes in daylight, at each of a range of thicknesses.
+// Charts the colour that a thin film takes in daylight at each thickness, and prints a table of
+// them.
 data Options {
+  out: cli.File,         // where to save the chart, as a PPM image
   film: Index,           // the film's refractive index, such as 1.33 for soap or 1.47 for oil
   above: Index = 1,      // the index of the medium that you look from
   below: Index = 1,      // the index of the medium behind the film
@@ -12,9 +15,12 @@ data Options {
   from: Thickness = 0,   // the first thickness, in nanometres
   to: Thickness = 1180,  // the last thickness, in nanometres
   steps: Count = 60,     // how many thicknesses to show
+  columns: Count = 10,   // how many swatches go in a row
+  size: Count = 80,      // the side of a swatch, in pixels
 } where from <= to, "--to is less than --from"
 
 Options is cli.Cli {
+  out as "-o --out FILE",
   film as "--film INDEX",
   above as "--above INDEX",
   below as "--below INDEX",
@@ -32,6 +38,7 @@ fn run(options: Options) {
   }
 
   swatches = Sweep { from: options.from, to: options.to, steps: options.steps }.swatches(film)
+  io.save_with(options.out.path(), add => chart.write(swatches, options.columns, options.size, add))
   io.write_stdout(table_text(swatches))
 }
 

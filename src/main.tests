@@ -1,8 +1,15 @@
 // These tests run the real main on a simulated machine. Their colour codes were worked out by a
 // separate program, from Airy's formula.
-import server/scenarios { CommandResult, run_command }
+import codec
+import server/scenarios {
+  CommandResult, check_all_or_nothing, read_file, read_file_bytes, run_command,
+}
 
-fn with_tool(scene: fn()) { scenarios.run(main, autostart: false, scene: scene) }
+fn with_tool(scene: fn()) {
+  scenarios.run(main, autostart: false, files: [("chart.ppm", "an earlier chart")], scene)
+}
+
+fn run_chart(arguments: Str) -> CommandResult { run_command("--out chart.ppm {arguments}") }
 
 test "the table gives each thickness and its colour" with scenarios {
   with_tool(() => {
@@ -14,7 +21,7 @@ test "the table gives each thickness and its colour" with scenarios {
            300.000  #3a4f33
 
       """
-    expect run_command("--film 1.33 --to 300 --steps 4") == CommandResult { stdout: expected }
+    expect run_chart("--film 1.33 --to 300 --steps 4") == CommandResult { stdout: expected }
   })
 }
 
@@ -27,7 +34,7 @@ test "the media and the angle reach the colours" with scenarios {
 
       """
     film = "--film 2.4 --above 1.33 --below 1.5 --angle 40"
-    expect run_command("{film} --from 150 --to 250 --steps 2") == CommandResult { stdout: expected }
+    expect run_chart("{film} --from 150 --to 250 --steps 2") == CommandResult { stdout: expected }
   })
 }
 
@@ -41,20 +48,75 @@ table Refusal  | arguments: Str                   | message: Str {
   backwards    | "--film 1.3 --from 5 --to 4.999" | "--to is less than --from"
   negative     | "--film 1.3 --from -1"           | "--from: can't be negative"
   no_steps     | "--film 1.3 --steps 0"           | "--steps must be 1 to 1000000000"
+  no_columns   | "--film 1.3 --columns 0"         | "--columns must be 1 to 1000000000"
+  no_size      | "--film 1.3 --size 0"            | "--size must be 1 to 1000000000"
   edge_on      | "--film 1.3 --angle 90"          | "--angle: has to be at least 0 and less than 90"
 }
 
 test "a bad request is refused before anything is written" with scenarios {
   refusal = each(Refusal.all)
   with_tool(() => {
-    expect run_command(refusal.arguments)
+    expect run_chart(refusal.arguments)
       == CommandResult { exit_code: 2, stderr: "thinfilm: {refusal.message} (see --help)\n" }
+    expect read_file("chart.ppm") == "an earlier chart"
   })
 }
 
 test "an index of exactly one, and a range with no length, are accepted" with scenarios {
   with_tool(() => {
-    expect run_command("--film 1 --from 7 --to 7 --steps 1")
+    expect run_chart("--film 1 --from 7 --to 7 --steps 1")
       == CommandResult { stdout: "thickness_nm  colour\n       7.000  #000000\n" }
   })
+}
+
+type Few = Int where 1 <= it <= 7
+
+// Finds the swatches as a viewer would, without the code's layout. Each has the outline above its
+// top left pixel and to the left of it. Returns their colour codes in reading order.
+fn swatch_codes(image: [u8], size: Int) -> List<Text> {
+  after_magic = image.strip_prefix("P6\n") else panic("not a PPM")
+  (dimensions, some(rest)) = after_magic.cut('\n') else panic("no dimensions")
+  [width, height] = dimensions.split(' ').filter_map(word => word.to_int()) else panic("not two")
+  pixels = rest.strip_prefix("255\n") else panic("not 8 bits")
+  expect pixels.size == 3 * width * height
+
+  codes = List.filled_by(width * height, at => "#{codec.hex(pixels[3 * at..3 * at + 3])}")
+  var found = List<Text>()
+  for at in width + 1..codes.size {
+    if [at - 1, at - width, at - width - 1].all(beside => codes[beside] == "#484848") {
+      for y in 0..size {
+        for x in 0..size { expect codes[at + y * width + x] == codes[at] }
+      }
+
+      found.push(codes[at])
+    }
+  }
+
+  found
+}
+
+test "the image has a swatch for each step, in the table's order" (
+  steps: Few,
+  columns: Few,
+  size: Few,
+) with scenarios {
+  with_tool(() => {
+    outcome = run_chart("--film 1.33 --steps {steps} --columns {columns} --size {size}")
+    expect outcome.exit_code == 0
+    listed: List<Text> = outcome.stdout.lines()[1..].map(line => "{line.last_bytes(7)}")
+    expect listed.size == steps
+    expect swatch_codes(read_file_bytes("chart.ppm") else panic("no image"), size) == listed
+  })
+}
+
+test "an image that can't be saved is an error, with no table" with scenarios {
+  with_tool(() => {
+    message = "thinfilm: \"missing/chart.ppm\": no such file or folder\n"
+    expect run_command("--film 1.33 --steps 2 --out missing/chart.ppm")
+      == CommandResult { exit_code: 1, stderr: message }
+  })
+}
+
+test "whatever fails, the image is the old one or the new one" with scenarios {
+  with_tool(() => check_all_or_nothing("--film 1.33 --steps 2 --size 2 --out chart.ppm"))
 }

@@ -6,12 +6,16 @@ import ./spectrum { Spectrum, longest_wavelength, shortest_wavelength }
 // An sRGB colour.
 pub data Colour { red: u8, green: u8, blue: u8 }
 
-// The luminance of a perfect mirror, which is shown as white.
+// How many times brighter than life to show a colour. At 1, a perfect mirror is white.
+pub type Exposure = F64 where it > 0, "has to be above 0"
+
+// The luminance of a perfect mirror.
 const white_luminance = tristimulus(Spectrum.of(_ => 1)).y
 
 // A colour that a screen can't show has each channel clamped.
-pub fn Colour.of(spectrum: Spectrum) -> Colour {
-  encoded = linear_rgb(tristimulus(spectrum) / white_luminance).map(saturate).to_srgb()
+pub fn Colour.of(spectrum: Spectrum, exposure: Exposure) -> Colour {
+  linear = linear_rgb(tristimulus(spectrum) / white_luminance)
+  encoded = linear.map(channel => saturate(F32(F64(channel) * exposure))).to_srgb()
   Colour { red: to_byte(encoded.r), green: to_byte(encoded.g), blue: to_byte(encoded.b) }
 }
 

@@ -1,9 +1,11 @@
 import ./spectrum { Reflectance }
 
-fn flat(level: Reflectance) -> Colour { Colour.of(Spectrum.of(_ => level)) }
+fn flat(level: Reflectance, exposure: Exposure = 1) -> Colour {
+  Colour.of(Spectrum.of(_ => level), exposure)
+}
 
 fn band(from: Int, to: Int) -> Colour {
-  Colour.of(Spectrum.of(wavelength => if from <= wavelength <= to { 1 } else { 0 }))
+  Colour.of(Spectrum.of(wavelength => if from <= wavelength <= to { 1 } else { 0 }), 1)
 }
 
 expect Colour { red: 1, green: 171, blue: 255 }.code() == "#01abff"
@@ -13,6 +15,12 @@ test "a flat spectrum is the grey that sRGB gives it" {
   expect flat(0.002).code() == "#070707"
   expect flat(0.18).code() == "#767676"
   expect flat(1).code() == "#ffffff"
+}
+
+test "exposure multiplies the light, however large it is" {
+  expect flat(0.045, exposure: 4).code() == "#767676"
+  expect flat(1, exposure: F64.max_value()).code() == "#ffffff"
+  expect flat(0, exposure: F64.max_value()).code() == "#000000"
 }
 
 test "sRGB's primaries each light one channel" {

@@ -24,6 +24,30 @@ pub fn Film.spectrum(self, thickness: Thickness) -> Spectrum {
   Spectrum.of(wavelength => @reflectance(thickness, wavelength))
 }
 
+// A ceiling on the reflectance, for every thickness and wavelength.
+pub fn Film.peak_reflectance(self) -> Reflectance {
+  // At or past its critical angle, a thick enough film reflects everything.
+  if @normal_squared(@index) <= 0 { return 1 }
+
+  unpolarised(polarisation => {
+    (half_wave, quarter_wave) = @extremes(polarisation)
+    max(half_wave, quarter_wave)
+  })
+}
+
+// As the film thickens, its reflectance swings between these two: that of a film which is half a
+// wave thick, and that of one which is a quarter.
+fn Film.extremes(self, polarisation: Polarisation) -> (Reflectance, Reflectance) {
+  require @normal_squared(@index) > 0
+
+  half_wave = Crossing { cos: -1, sin_over_normal: 0 }
+  quarter_wave = Crossing { cos: 0, sin_over_normal: 1 / @normal_squared(@index).sqrt() }
+  (
+    @polarised_reflectance(polarisation, half_wave),
+    @polarised_reflectance(polarisation, quarter_wave),
+  )
+}
+
 // The fraction of unpolarised light that's reflected, counting every bounce inside the film.
 fn Film.reflectance(self, thickness: Thickness, wavelength: Wavelength) -> Reflectance {
   crossing = @crossing(tau * to_float(thickness) / F64(wavelength))

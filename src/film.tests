@@ -67,6 +67,19 @@ test "a spectrum has each wavelength's reflectance" (film: Film, thickness: Thic
   }
 }
 
+test "the peak is at a quarter wave for a free film, and at no thickness for a coating" {
+  expect Film { ..soap, index: 1.5 }.peak_reflectance().is_near(25.0 / 169, 1e-12)
+  expect Film { ..soap, below: 1.5 }.peak_reflectance().is_near(0.04, 1e-12)
+}
+
+test "nothing is brighter than the peak" (
+  film: Film,
+  thickness: Thickness,
+  wavelength: Wavelength,
+) {
+  expect film.reflectance(thickness, wavelength) <= film.peak_reflectance() + 1e-12
+}
+
 data Complex { re: F64, im: F64 = 0 }
 
 Complex is vector

@@ -1,11 +1,11 @@
 import cli
 import io
 import ./chart
+import ./colour { Exposure }
 import ./film { Angle, Film, Index, Thickness }
-import ./swatches { Count, Sweep, table_text }
+import ./swatches { Count, Sweep, natural_exposure, table_text }
 
-// Charts the colour that a thin film takes in daylight at each thickness, and prints a table of
-// them.
+// Saves a chart of a thin film's colour in daylight at each thickness, and prints it as a table.
 data Options {
   out: cli.File,         // where to save the chart, as a PPM image
   film: Index,           // the film's refractive index, such as 1.33 for soap or 1.47 for oil
@@ -17,6 +17,7 @@ data Options {
   steps: Count = 60,     // how many thicknesses to show
   columns: Count = 10,   // how many swatches go in a row
   size: Count = 80,      // the side of a swatch, in pixels
+  exposure: Exposure?,   // how many times brighter than life (automatic by default)
 } where from <= to, "--to is less than --from"
 
 Options is cli.Cli {
@@ -26,7 +27,9 @@ Options is cli.Cli {
   below as "--below INDEX",
   angle as "--angle DEGREES",
   from as "--from NM",
-  to as "--to NM"
+  to as "--to NM",
+  size as "--size PIXELS",
+  exposure as "--exposure FACTOR"
 }
 
 fn run(options: Options) {
@@ -37,7 +40,8 @@ fn run(options: Options) {
     angle: options.angle,
   }
 
-  swatches = Sweep { from: options.from, to: options.to, steps: options.steps }.swatches(film)
+  sweep = Sweep { from: options.from, to: options.to, steps: options.steps }
+  swatches = sweep.swatches(film, options.exposure else natural_exposure(film))
   io.save_with(options.out.path(), add => chart.write(swatches, options.columns, options.size, add))
   io.write_stdout(table_text(swatches))
 }

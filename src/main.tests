@@ -21,7 +21,8 @@ test "the table gives each thickness and its colour" with scenarios {
            300.000  #3a4f33
 
       """
-    expect run_chart("--film 1.33 --to 300 --steps 4") == CommandResult { stdout: expected }
+    expect run_chart("--film 1.33 --to 300 --steps 4 --exposure 1")
+      == CommandResult { stdout: expected }
   })
 }
 
@@ -33,8 +34,21 @@ test "the media and the angle reach the colours" with scenarios {
            250.000  #4e3287
 
       """
-    film = "--film 2.4 --above 1.33 --below 1.5 --angle 40"
+    film = "--film 2.4 --above 1.33 --below 1.5 --angle 40 --exposure 1"
     expect run_chart("{film} --from 150 --to 250 --steps 2") == CommandResult { stdout: expected }
+  })
+}
+
+test "with no exposure given, the chart is brightened" with scenarios {
+  with_tool(() => {
+    expected = """
+      thickness_nm  colour
+           100.000  #f8fff6
+           300.000  #c4ffaf
+
+      """
+    expect run_chart("--film 1.33 --from 100 --to 300 --steps 2")
+      == CommandResult { stdout: expected }
   })
 }
 
@@ -50,6 +64,7 @@ table Refusal  | arguments: Str                   | message: Str {
   no_steps     | "--film 1.3 --steps 0"           | "--steps must be 1 to 1000000000"
   no_columns   | "--film 1.3 --columns 0"         | "--columns must be 1 to 1000000000"
   no_size      | "--film 1.3 --size 0"            | "--size must be 1 to 1000000000"
+  no_exposure  | "--film 1.3 --exposure 0"        | "--exposure: has to be above 0"
   edge_on      | "--film 1.3 --angle 90"          | "--angle: has to be at least 0 and less than 90"
 }
 

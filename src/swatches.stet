@@ -1,5 +1,5 @@
 // Chooses the thicknesses to show, and gives each its colour.
-import ./colour { Colour }
+import ./colour { Colour, Exposure }
 import ./film { Film, Nanometres, Thickness }
 
 // The upper limit only keeps an image's sizes from overflowing.
@@ -10,7 +10,15 @@ pub data Sweep { from: Thickness, to: Thickness, steps: Count } where from <= to
 
 pub data Swatch { thickness: Thickness, colour: Colour }
 
-pub fn Sweep.swatches(self, film: Film) -> List<Swatch> {
+// Brightens a film until the most that it can reflect is white. The range of thicknesses plays no
+// part, so a thickness has the same colour in every chart of that film.
+pub fn natural_exposure(film: Film) -> Exposure {
+  // A film that matches both media reflects nothing, and its rounding errors mustn't be brightened.
+  faintest_peak = 1e-12
+  1 / max(film.peak_reflectance(), faintest_peak)
+}
+
+pub fn Sweep.swatches(self, film: Film, exposure: Exposure) -> List<Swatch> {
   claim result.size == @steps
   claim result[0].thickness == @from
   claim if @steps > 1 { result[@steps - 1].thickness == @to }
@@ -18,7 +26,7 @@ pub fn Sweep.swatches(self, film: Film) -> List<Swatch> {
 
   List.filled_by(@steps, step => {
     thickness = @thickness_at(step)
-    Swatch { thickness, colour: Colour.of(film.spectrum(thickness)) }
+    Swatch { thickness, colour: Colour.of(film.spectrum(thickness), exposure) }
   })
 }
 

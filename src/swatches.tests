@@ -1,7 +1,9 @@
+import ./film { Angle, Index }
+
 const soap = Film { above: 1, index: 1.33, below: 1, angle: 0 }
 
 fn thicknesses(sweep: Sweep) -> List<Thickness> {
-  sweep.swatches(soap).map(swatch => swatch.thickness)
+  sweep.swatches(soap, 1).map(swatch => swatch.thickness)
 }
 
 test "steps are evenly spaced, and include both ends" {
@@ -20,4 +22,28 @@ test "a range with no length still has every step" {
 test "the longest range with the most steps doesn't overflow" {
   sweep = Sweep { from: 0, to: Nanometres.units(Int.max_value()), steps: 1_000_000_000 }
   expect sweep.thickness_at(999_999_999) == sweep.to
+}
+
+fn natural_colour(film: Film, thickness: Thickness) -> Colour {
+  Sweep { from: thickness, to: thickness, steps: 1 }.swatches(
+    film,
+    natural_exposure(film),
+  )[0].colour
+}
+
+test "a soap film goes through Newton's colours" {
+  expect natural_colour(soap, 0).code() == "#000000"
+  expect natural_colour(soap, 100) is Colour { red: 235..=255, green: 235..=255, blue: 235..=255 }
+
+  purple = natural_colour(soap, 205)
+  expect purple.blue > purple.red > purple.green
+  blue = natural_colour(soap, 250)
+  expect blue.blue > blue.green > blue.red
+  yellow = natural_colour(soap, 325)
+  expect min(yellow.red, yellow.green) > 2 * Int(yellow.blue)
+}
+
+test "a film that matches both media is black" (index: Index, angle: Angle, thickness: Thickness) {
+  film = Film { above: index, index, below: index, angle }
+  expect natural_colour(film, thickness).code() == "#000000"
 }

@@ -20,8 +20,33 @@ type Polarisation = s | p
 // entries of the film's characteristic matrix, all multiplied by `scale` so that they stay finite.
 data Crossing { cos: F64, sin_over_normal: F64, scale: F64 = 1 }
 
+// Past this path difference, a spectrum's fringes are too close together to give any colour. Well
+// past it, they're closer than the samples, which would turn them into false colours.
+const longest_coloured_path: F64 = 40_000
+
 pub fn Film.spectrum(self, thickness: Thickness) -> Spectrum {
+  if @is_too_thick_for_colour(thickness) {
+    average = @average_reflectance()
+    return Spectrum.of(_ => average)
+  }
+
   Spectrum.of(wavelength => @reflectance(thickness, wavelength))
+}
+
+// Light from the far face travels 2 d n cos θ further than light from the near one.
+fn Film.is_too_thick_for_colour(self, thickness: Thickness) -> Bool {
+  normal_squared = @normal_squared(@index)
+  normal_squared > 0 and 2 * to_float(thickness) * normal_squared.sqrt() > longest_coloured_path
+}
+
+// Over a whole fringe, the light that gets through is the geometric mean of its two extremes.
+fn Film.average_reflectance(self) -> Reflectance {
+  require @normal_squared(@index) > 0
+
+  unpolarised(polarisation => {
+    (half_wave, quarter_wave) = @extremes(polarisation)
+    1 - ((1 - half_wave) * (1 - quarter_wave)).sqrt()
+  })
 }
 
 // A ceiling on the reflectance, for every thickness and wavelength.

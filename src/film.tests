@@ -53,18 +53,40 @@ test "reflectance is from 0 to 1 at the ends of every range" {
   }
 
   thickness: Thickness = each(0, 0.001, Nanometres.units(Int.max_value()))
-  expect 0 <= film.reflectance(thickness, each(380, 780)) <= 1
+  wavelength: Wavelength = each(380, 780)
+  expect 0 <= film.reflectance(thickness, wavelength) <= 1
+  expect 0 <= film.spectrum(thickness).at(wavelength) <= 1
 }
 
 test "a phase too large for the ordinary sine still gives a reflectance" {
   expect 0 <= Film { ..soap, index: 592_780 }.reflectance(918_967_084_291.226, 380) <= 1
 }
 
-test "a spectrum has each wavelength's reflectance" (film: Film, thickness: Thickness) {
+test "a spectrum has each wavelength's reflectance, or a thick film's average" (
+  film: Film,
+  thickness: Thickness,
+) {
   spectrum = film.spectrum(thickness)
   for wavelength in 380..=780 {
-    expect spectrum.at(wavelength) == film.reflectance(thickness, wavelength)
+    expected = if film.is_too_thick_for_colour(thickness) {
+      film.average_reflectance()
+    } else {
+      film.reflectance(thickness, wavelength)
+    }
+
+    expect spectrum.at(wavelength) == expected
   }
+}
+
+test "a pane of glass reflects the textbook 2R / (1 + R)" {
+  pane = Film { ..soap, index: 1.5 }.spectrum(3_000_000)
+  expect pane.at(each(380, 555, 780)).is_near(0.08 / 1.04, 1e-12)
+}
+
+test "the average is that of many fringes" {
+  film = Film { above: 1, index: each(1.33, 2.4), below: each(1, 1.5), angle: each(0, 70) }
+  samples = List.filled_by(20_000, at => film.reflectance(Nanometres.units(at * 7001), 550))
+  expect film.average_reflectance().is_near(samples.sum() / 20_000, 1e-3)
 }
 
 test "the peak is at a quarter wave for a free film, and at no thickness for a coating" {

@@ -47,3 +47,10 @@ test "a film that matches both media is black" (index: Index, angle: Angle, thic
   film = Film { above: index, index, below: index, angle }
   expect natural_colour(film, thickness).code() == "#000000"
 }
+
+test "a thick film fades to grey, with no jump and no false colours" {
+  sweep = Sweep { from: 10_000, to: 210_000, steps: 400 }
+  for swatch in sweep.swatches(soap, natural_exposure(soap)) {
+    expect swatch.colour is Colour { red: 188..=190, green: 188..=190, blue: 188..=190 }
+  }
+}

@@ -32,6 +32,17 @@ Options is cli.Cli {
   exposure as "--exposure FACTOR"
 }
 
+// Nothing is saved or printed until the command line has been found to make sense.
+claim before io.save_with(_, _, _) { is_request_valid() }
+claim before io.write_stdout(_) { is_request_valid() }
+claim never uses files except [io.save_with]
+
+spec fn is_request_valid() -> Bool {
+  any cli.read<Options>(_, _, _, _, _) returned options {
+    options.film >= 1 and options.above >= 1 and options.below >= 1 and options.from <= options.to
+  }
+}
+
 fn run(options: Options) {
   film = Film {
     above: options.above,

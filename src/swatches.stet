@@ -24,6 +24,11 @@ pub fn Sweep.swatches(self, film: Film, exposure: Exposure) -> List<Swatch> {
   claim if @steps > 1 { result[@steps - 1].thickness == @to }
   claim every step in 1..@steps { result[step - 1].thickness <= result[step].thickness }
 
+  // No thickness is repeated, if the range has room for every step.
+  claim if @to.units - @from.units >= @steps - 1 {
+    every step in 1..@steps { result[step - 1].thickness < result[step].thickness }
+  }
+
   List.filled_by(@steps, step => {
     thickness = @thickness_at(step)
     Swatch { thickness, colour: Colour.of(film.spectrum(thickness), exposure) }

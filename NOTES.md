@@ -15,3 +15,14 @@
 5. An index below one, or a range that ends before it starts, is refused and nothing is written.
 6. A film never reflects less than none of the light, or more than all of it.
 7. A swatch has the colour that the film really takes in daylight.
+
+## Other rules
+- The light is unpolarised, and comes from the viewer's side. The angle is measured in that medium.
+- A single step shows the start of the range. Other steps are rounded to 0.001 nm.
+- Past a path difference of 40 µm (a soap film 15 µm thick), the fringes are averaged to a grey.
+- Past a critical angle, light is totally reflected, or tunnels through the film if it's thin.
+- The automatic exposure doesn't depend on the range, so a thickness keeps its colour across charts.
+- A colour that sRGB can't show has each channel clamped.
+- Swatches have a grey outline and are 8 pixels apart. The rest of a short last row is left empty.
+- The image replaces any file of that name. It's saved first, and if that fails no table is printed.
+- An index above a million, or a count or size above a billion, is refused so that nothing overflows.

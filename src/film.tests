@@ -1,4 +1,4 @@
-import math { pi, tau }
+import ./model { airy_reflectance }
 
 const soap = Film { above: 1, index: 1.33, below: 1, angle: 0 }
 
@@ -100,46 +100,6 @@ test "nothing is brighter than the peak" (
   wavelength: Wavelength,
 ) {
   expect film.reflectance(thickness, wavelength) <= film.peak_reflectance() + 1e-12
-}
-
-data Complex { re: F64, im: F64 = 0 }
-
-Complex is vector
-
-fn Complex.times(self, other: Complex) -> Complex {
-  Complex { re: @re * other.re - @im * other.im, im: @re * other.im + @im * other.re }
-}
-
-fn Complex.norm(self) -> F64 { @re * @re + @im * @im }
-
-fn Complex.over(self, other: Complex) -> Complex {
-  self * Complex { re: other.re, im: -other.im } / other.norm()
-}
-
-// A model that shares nothing with the code: Fresnel's coefficients at each face, and Airy's sum.
-fn airy_reflectance(film: Film, thickness: F64, wavelength: F64) -> F64 {
-  indexes: [F64; 3] = [film.above, film.index, film.below]
-  cosines = indexes.map(index => {
-    rest = 1 - (film.above * (film.angle * pi / 180).sin() / index).powi(2)
-    if rest >= 0 { Complex { re: rest.sqrt() } } else { Complex { re: 0, im: (-rest).sqrt() } }
-  })
-
-  phase = cosines[1] * (2 * tau * film.index * thickness / wavelength)
-  round_trip = Complex { re: phase.re.cos(), im: phase.re.sin() } * (-phase.im).exp()
-
-  var total = 0.0
-  for is_p in [false, true] {
-    faces = [0, 1].map(i => {
-      near = cosines[i] * indexes[if is_p { i + 1 } else { i }]
-      far = cosines[i + 1] * indexes[if is_p { i } else { i + 1 }]
-      (near - far) / (near + far)
-    })
-
-    echo = faces[1] * round_trip
-    total += ((faces[0] + echo) / (Complex { re: 1 } + faces[0] * echo)).norm()
-  }
-
-  total / 2
 }
 
 test "matches Airy's formula" {

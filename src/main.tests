@@ -52,6 +52,28 @@ test "with no exposure given, the chart is brightened" with scenarios {
   })
 }
 
+// A soap film, from 0 to 1,180 nm in steps of 20. At 580 nm, the separate program has a blue of
+// 230.4998, which is too near a tie to say which way it rounds. This one rounds it up.
+const soap_chart = """
+  #000000 #4b586a #8ba0ba #bdd3eb #e2f3ff #f8fff6 #fff8ce #fcdc88 #e8ab0e #c36338
+  #88009c #0042db #0095fc #00ceff #80f2e6 #c4ffaf #f2fa5c #ffdf00 #ffae6c #ff6ab8
+  #de1ce9 #944dfc #0095f5 #00cbd3 #00ed9c #5cfa61 #c3f35e #fbda95 #ffb2c8 #ff83e7
+  #ff65ee #d474e0 #869ec1 #00c49a #00dd83 #00e891 #86e5b2 #cbd5ce #f3bddc #ffa4da
+  #ff93ca #ee94b3 #caa3a1 #9bb8a0 #69c9af #4fd3c1 #6bd6ce #98d1d1 #bfc7c9 #dbbabc
+  #eaaeaf #eca7ab #e2a9b1 #ceb0bc #b4bbc6 #9bc5ca #8acbc8 #8dccc0 #9fc9b7 #b6c2b2
+  """
+
+test "the default chart has a soap film's colours" with scenarios {
+  with_tool(() => {
+    var expected = "thickness_nm  colour\n"
+    for step, code in soap_chart.words().list() {
+      expected.add("{"{20 * step}".pad_start(8)}.000  {code}\n")
+    }
+
+    expect run_chart("--film 1.33 --size 1") == CommandResult { stdout: expected }
+  })
+}
+
 table Refusal  | arguments: Str                   | message: Str {
   no_film      | ""                               | "--film is needed"
   low_film     | "--film 0.999"                   | "--film: is below 1"

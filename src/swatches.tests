@@ -1,4 +1,5 @@
 import ./film { Angle, Index }
+import ./model
 
 const soap = Film { above: 1, index: 1.33, below: 1, angle: 0 }
 
@@ -53,4 +54,28 @@ test "a thick film fades to grey, with no jump and no false colours" {
   for swatch in sweep.swatches(soap, natural_exposure(soap)) {
     expect swatch.colour is Colour { red: 188..=190, green: 188..=190, blue: 188..=190 }
   }
+}
+
+// Rounding to a byte accounts for half of the one level that this allows.
+fn expect_true_colour(film: Film, thickness: Thickness) {
+  colour = natural_colour(film, thickness)
+  levels = model.true_levels(film, F64(thickness.units) / 1000, natural_exposure(film))
+  for channel, level in [colour.red, colour.green, colour.blue] {
+    expect (F64(level) - levels[channel]).abs() <= 1
+  }
+}
+
+test "a soap film has its true colour, from the first fringe until it's grey" {
+  expect_true_colour(soap, Nanometres.units(each(0..40).pow(2) * 11_000))
+}
+
+test "so do oil on water, a glaze at a slant, and a gap between prisms" {
+  film = each(
+    Film { above: 1, index: 1.47, below: 1.33, angle: 30 },
+    Film { above: 1, index: 2.4, below: 1.5, angle: 60 },
+    Film { above: 1.5, index: 1, below: 1.5, angle: 40 },
+    Film { above: 1.5, index: 1, below: 1.5, angle: 45 },
+  )
+
+  expect_true_colour(film, each(60, 330, 710, 1500, 3100, 6400, 13_000))
 }

@@ -1,0 +1,75 @@
+// A slow, plain model of a film's colour. It shares only the CIE's data with the code.
+import math { pi, tau }
+import ./cie
+import ./film { Film }
+
+data Complex { re: F64, im: F64 = 0 }
+
+Complex is vector
+
+fn Complex.times(self, other: Complex) -> Complex {
+  Complex { re: @re * other.re - @im * other.im, im: @re * other.im + @im * other.re }
+}
+
+fn Complex.norm(self) -> F64 { @re * @re + @im * @im }
+
+fn Complex.over(self, other: Complex) -> Complex {
+  self * Complex { re: other.re, im: -other.im } / other.norm()
+}
+
+// Fresnel's coefficients at each face, and Airy's sum.
+pub fn airy_reflectance(film: Film, thickness: F64, wavelength: F64) -> F64 {
+  indexes: [F64; 3] = [film.above, film.index, film.below]
+  cosines = indexes.map(index => {
+    rest = 1 - (film.above * (film.angle * pi / 180).sin() / index).powi(2)
+    if rest >= 0 { Complex { re: rest.sqrt() } } else { Complex { re: 0, im: (-rest).sqrt() } }
+  })
+
+  phase = cosines[1] * (2 * tau * film.index * thickness / wavelength)
+  round_trip = Complex { re: phase.re.cos(), im: phase.re.sin() } * (-phase.im).exp()
+
+  var total = 0.0
+  for is_p in [false, true] {
+    faces = [0, 1].map(i => {
+      near = cosines[i] * indexes[if is_p { i + 1 } else { i }]
+      far = cosines[i + 1] * indexes[if is_p { i } else { i + 1 }]
+      (near - far) / (near + far)
+    })
+
+    echo = faces[1] * round_trip
+    total += ((faces[0] + echo) / (Complex { re: 1 } + faces[0] * echo)).norm()
+  }
+
+  total / 2
+}
+
+// The red, green and blue levels, from 0 to 255. However thick the film is, this follows every
+// fringe, with 25 samples for each nanometre.
+pub fn true_levels(film: Film, thickness: F64, exposure: F64) -> List<F64> {
+  var x = 0.0, y = 0.0, z = 0.0, white = 0.0
+  for wavelength in 380..780 {
+    start = cie.daylight_stimulus(wavelength)
+    end = cie.daylight_stimulus(wavelength + 1)
+    for part in 0..25 {
+      share = (F64(part) + 0.5) / 25
+      light = start * (1 - share) + end * share
+      reflectance = airy_reflectance(film, thickness, F64(wavelength) + share)
+      x += light.x * reflectance
+      y += light.y * reflectance
+      z += light.z * reflectance
+      white += light.y
+    }
+  }
+
+  linear = [
+    3.2406255 * x - 1.5372080 * y - 0.4986286 * z,
+    -0.9689307 * x + 1.8757561 * y + 0.0415175 * z,
+    0.0557101 * x - 0.2040211 * y + 1.0569959 * z,
+  ]
+
+  linear.map(channel => 255 * srgb_curve((channel / white * exposure).clamp(0, 1)))
+}
+
+fn srgb_curve(linear: F64) -> F64 {
+  if linear <= 0.0031308 { 12.92 * linear } else { 1.055 * linear.pow(1 / 2.4) - 0.055 }
+}

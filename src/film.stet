@@ -24,29 +24,71 @@ data Crossing { cos: F64, sin_over_normal: F64, scale: F64 = 1 }
 // past it, they're closer than the samples, which would turn them into false colours.
 const longest_coloured_path: F64 = 40_000
 
+const most_samples = 64
+type Samples = Int where 1 <= it <= most_samples
+
 pub fn Film.spectrum(self, thickness: Thickness) -> Spectrum {
   if @is_too_thick_for_colour(thickness) {
     average = @average_reflectance()
     return Spectrum.of(_ => average)
   }
 
-  Spectrum.of(wavelength => @reflectance(thickness, wavelength))
+  samples = @samples_per_nanometre(thickness)
+  Spectrum.of(wavelength => @band_reflectance(thickness, wavelength, samples))
+}
+
+fn Film.is_too_thick_for_colour(self, thickness: Thickness) -> Bool {
+  @normal_squared(@index) > 0 and @path_difference(thickness) > longest_coloured_path
 }
 
 // Light from the far face travels 2 d n cos θ further than light from the near one.
-fn Film.is_too_thick_for_colour(self, thickness: Thickness) -> Bool {
-  normal_squared = @normal_squared(@index)
-  normal_squared > 0 and 2 * to_float(thickness) * normal_squared.sqrt() > longest_coloured_path
+fn Film.path_difference(self, thickness: Thickness) -> F64 {
+  require @normal_squared(@index) > 0
+
+  2 * to_float(thickness) * @normal_squared(@index).sqrt()
 }
 
-// Over a whole fringe, the light that gets through is the geometric mean of its two extremes.
+// Most films need one sample. But one that reflects nearly everything, as at a grazing angle, has
+// thin dark lines for fringes, and hitting some while missing others would give it a false tint.
+// They're narrower the longer the path is, and the less light gets through.
+fn Film.samples_per_nanometre(self, thickness: Thickness) -> Samples {
+  if @normal_squared(@index) <= 0 or @normal_squared(@below) <= 0 { return 1 }  // No fringes.
+
+  // The s polarisation has the narrowest lines. The two lengths were found by trial, to keep a
+  // colour within one level of a finely sampled model's.
+  path_per_sample =
+    max(60_000 * (1 - @polarised_average(:s)), longest_coloured_path / F64(most_samples))
+  (@path_difference(thickness) / path_per_sample).ceil().to_int_clamped(1, most_samples)
+}
+
+// The mean reflectance over the nanometre that's centred on this wavelength.
+fn Film.band_reflectance(
+  self,
+  thickness: Thickness,
+  wavelength: Wavelength,
+  samples: Samples,
+) -> Reflectance {
+  var total = 0.0
+  for sample in 0..samples {
+    offset = (F64(sample) + 0.5) / F64(samples) - 0.5
+    total += @reflectance(thickness, F64(wavelength) + offset)
+  }
+
+  total / F64(samples)
+}
+
 fn Film.average_reflectance(self) -> Reflectance {
   require @normal_squared(@index) > 0
 
-  unpolarised(polarisation => {
-    (half_wave, quarter_wave) = @extremes(polarisation)
-    1 - ((1 - half_wave) * (1 - quarter_wave)).sqrt()
-  })
+  unpolarised(polarisation => @polarised_average(polarisation))
+}
+
+// Over a whole fringe, the light that gets through is the geometric mean of its two extremes.
+fn Film.polarised_average(self, polarisation: Polarisation) -> Reflectance {
+  require @normal_squared(@index) > 0
+
+  (half_wave, quarter_wave) = @extremes(polarisation)
+  1 - ((1 - half_wave) * (1 - quarter_wave)).sqrt()
 }
 
 // A ceiling on the reflectance, for every thickness and wavelength.
@@ -74,8 +116,8 @@ fn Film.extremes(self, polarisation: Polarisation) -> (Reflectance, Reflectance)
 }
 
 // The fraction of unpolarised light that's reflected, counting every bounce inside the film.
-fn Film.reflectance(self, thickness: Thickness, wavelength: Wavelength) -> Reflectance {
-  crossing = @crossing(tau * to_float(thickness) / F64(wavelength))
+fn Film.reflectance(self, thickness: Thickness, wavelength: F64) -> Reflectance {
+  crossing = @crossing(tau * to_float(thickness) / wavelength)
   unpolarised(polarisation => @polarised_reflectance(polarisation, crossing))
 }
 

@@ -41,7 +41,7 @@ test "nothing jumps at the film's own critical angle" {
 }
 
 test "reflectance is from 0 to 1" (film: Film, thickness: Thickness, wavelength: Wavelength) {
-  expect 0 <= film.reflectance(thickness, wavelength) <= 1
+  expect 0 <= film.reflectance(thickness, F64(wavelength)) <= 1
 }
 
 test "reflectance is from 0 to 1 at the ends of every range" {
@@ -54,7 +54,7 @@ test "reflectance is from 0 to 1 at the ends of every range" {
 
   thickness: Thickness = each(0, 0.001, Nanometres.units(Int.max_value()))
   wavelength: Wavelength = each(380, 780)
-  expect 0 <= film.reflectance(thickness, wavelength) <= 1
+  expect 0 <= film.reflectance(thickness, F64(wavelength)) <= 1
   expect 0 <= film.spectrum(thickness).at(wavelength) <= 1
 }
 
@@ -71,11 +71,26 @@ test "a spectrum has each wavelength's reflectance, or a thick film's average" (
     expected = if film.is_too_thick_for_colour(thickness) {
       film.average_reflectance()
     } else {
-      film.reflectance(thickness, wavelength)
+      film.band_reflectance(thickness, wavelength, film.samples_per_nanometre(thickness))
     }
 
     expect spectrum.at(wavelength) == expected
   }
+}
+
+test "an ordinary film is sampled once, at each whole nanometre" {
+  film = Film { ..soap, angle: each(0, 60) }
+  thickness: Thickness = each(0, 500, 15_000)
+  spectrum = film.spectrum(thickness)
+  for wavelength in 380..=780 {
+    expect spectrum.at(wavelength) == film.reflectance(thickness, F64(wavelength))
+  }
+}
+
+test "fringes are averaged past a path difference of 40 µm, and not before" {
+  film = Film { ..soap, index: 2 }
+  expect film.spectrum(10_000).at(500) < 1e-12
+  expect film.spectrum(10_000.001).at(500).is_near(0.2, 1e-12)
 }
 
 test "a pane of glass reflects the textbook 2R / (1 + R)" {
@@ -99,7 +114,7 @@ test "nothing is brighter than the peak" (
   thickness: Thickness,
   wavelength: Wavelength,
 ) {
-  expect film.reflectance(thickness, wavelength) <= film.peak_reflectance() + 1e-12
+  expect film.reflectance(thickness, F64(wavelength)) <= film.peak_reflectance() + 1e-12
 }
 
 test "matches Airy's formula" {
@@ -113,7 +128,7 @@ test "matches Airy's formula" {
   for thickness in [0, 35, 280, 1900] {
     for wavelength in [380, 555, 780] {
       expected = airy_reflectance(film, F64(thickness), F64(wavelength))
-      expect film.reflectance(Nanometres.units(thickness * 1000), wavelength)
+      expect film.reflectance(Nanometres.units(thickness * 1000), F64(wavelength))
         .is_near(expected, 1e-9)
     }
   }

@@ -44,14 +44,14 @@ pub fn airy_reflectance(film: Film, thickness: F64, wavelength: F64) -> F64 {
 }
 
 // The red, green and blue levels, from 0 to 255. However thick the film is, this follows every
-// fringe, with 25 samples for each nanometre.
+// fringe, with 100 samples for each nanometre.
 pub fn true_levels(film: Film, thickness: F64, exposure: F64) -> List<F64> {
   var x = 0.0, y = 0.0, z = 0.0, white = 0.0
   for wavelength in 380..780 {
     start = cie.daylight_stimulus(wavelength)
     end = cie.daylight_stimulus(wavelength + 1)
-    for part in 0..25 {
-      share = (F64(part) + 0.5) / 25
+    for part in 0..100 {
+      share = (F64(part) + 0.5) / 100
       light = start * (1 - share) + end * share
       reflectance = airy_reflectance(film, thickness, F64(wavelength) + share)
       x += light.x * reflectance

@@ -79,3 +79,35 @@ test "so do oil on water, a glaze at a slant, and a gap between prisms" {
 
   expect_true_colour(film, each(60, 330, 710, 1500, 3100, 6400, 13_000))
 }
+
+// With one sample for each nanometre, these were from 2 to 7 levels out.
+test "a film that reflects nearly everything has no false tint" {
+  expect_true_colour(Film { ..soap, angle: 85 }, 22_617.537)
+  expect_true_colour(Film { ..soap, angle: 89 }, 5507.084)
+  expect_true_colour(Film { ..soap, angle: 89.7 }, 21_530.433)
+  expect_true_colour(Film { ..soap, index: 100 }, 188.797)
+  expect_true_colour(Film { above: 1.5, index: 1, below: 1.5, angle: 41.7 }, 303_815.887)
+}
+
+// The model divides by zero at exactly a critical angle, which these indexes and angles never meet.
+type ViewerHundredths = Int where 100 <= it < 200
+type Hundredths = Int where 100 <= it <= 400
+type TenthsOfDegree = Int where 0 <= it < 900
+type WholeNanometres = Int where 0 <= it <= 25_000
+
+test "any film of real materials has its true colour" (
+  above: ViewerHundredths,
+  index: Hundredths,
+  below: Hundredths,
+  angle: TenthsOfDegree,
+  thickness: WholeNanometres,
+) {
+  film = Film {
+    above: F64(above) / 100,
+    index: F64(index) / 100,
+    below: F64(below) / 100,
+    angle: F64(angle) / 10,
+  }
+
+  expect_true_colour(film, Nanometres.units(thickness * 1000))
+}

@@ -49,7 +49,7 @@ fn Grid.distance_outside(self, offset: Int) -> Int {
 }
 
 // Swatches go from left to right, and then from top to bottom.
-spec fn Grid.covers(self, position: Int, x: Int, y: Int) -> Bool {
+pub spec fn Grid.covers(self, position: Int, x: Int, y: Int) -> Bool {
   left = gap + position % @columns * (@size + gap)
   top = gap + position / @columns * (@size + gap)
   left <= x < left + @size and top <= y < top + @size

@@ -132,17 +132,32 @@ fn swatch_codes(image: [u8], size: Int) -> List<Text> {
   found
 }
 
+fn expect_image_matches_table(arguments: Str, steps: Int, size: Int) {
+  outcome = run_chart("--film 1.33 {arguments}")
+  expect outcome.exit_code == 0
+  listed: List<Text> = outcome.stdout.lines()[1..].map(line => "{line.last_bytes(7)}")
+  expect listed.size == steps
+  expect swatch_codes(read_file_bytes("chart.ppm") else panic("no image"), size) == listed
+}
+
 test "the image has a swatch for each step, in the table's order" (
   steps: Few,
   columns: Few,
   size: Few,
 ) with scenarios {
   with_tool(() => {
-    outcome = run_chart("--film 1.33 --steps {steps} --columns {columns} --size {size}")
-    expect outcome.exit_code == 0
-    listed: List<Text> = outcome.stdout.lines()[1..].map(line => "{line.last_bytes(7)}")
-    expect listed.size == steps
-    expect swatch_codes(read_file_bytes("chart.ppm") else panic("no image"), size) == listed
+    expect_image_matches_table("--steps {steps} --columns {columns} --size {size}", steps, size)
+  })
+}
+
+test "so does the default chart" with scenarios {
+  with_tool(() => expect_image_matches_table("", steps: 60, size: 80))
+}
+
+test "so do charts with many rows or many columns" with scenarios {
+  columns = each(1, 17, 299, 1000)
+  with_tool(() => {
+    expect_image_matches_table("--steps 300 --columns {columns} --size 2", steps: 300, size: 2)
   })
 }
 

@@ -10,19 +10,45 @@ pub fn write<E>(width: Int, height: Int, colour_at: fn(Int, Int) -> Colour, add:
   claim before add_pixel(_, _) { add_header(width, height) returned _ }
   claim if succeeds { add_pixel.calls.size == width * height }
 
+  // The pixels go from left to right, and then from top to bottom.
+  claim before add_pixel(colour, _) {
+    colour == colour_at(add_pixel.calls.size % width, add_pixel.calls.size / width)
+  }
+
+  // Nothing else is added.
+  claim if succeeds { add_bytes.calls.size == 1 + width * height }
+
   add_header(width, height, add)
   for y in 0..height {
-    for x in 0..width { add_pixel(colour_at(x, y), add) }
+    invariant add_pixel.calls.size == y * width
+
+    for x in 0..width {
+      invariant add_pixel.calls.size == y * width + x
+
+      prove (y * width + x) % width == x and (y * width + x) / width == y
+      add_pixel(colour_at(x, y), add)
+    }
   }
 }
 
 fn add_header<E>(width: Int, height: Int, add: fn([u8]) fails E) {
-  add("P6\n{width} {height}\n255\n")
+  claim add_bytes.calls.size == 1
+  claim before add_bytes(bytes, _) {
+    bytes == "P6\n" + signed_decimal(width) + " " + signed_decimal(height) + "\n255\n"
+  }
+
+  add_bytes("P6\n{width} {height}\n255\n", add)
 }
 
 fn add_pixel<E>(colour: Colour, add: fn([u8]) fails E) {
-  add([colour.red, colour.green, colour.blue])
+  claim add_bytes.calls.size == 1
+  claim before add_bytes(bytes, _) { bytes == [colour.red, colour.green, colour.blue] }
+
+  add_bytes([colour.red, colour.green, colour.blue], add)
 }
+
+// A claim can't name the calls of `add`, so it's only called here.
+fn add_bytes<E>(bytes: [u8], add: fn([u8]) fails E) { add(bytes) }
 
 test "the header is followed by each row's pixels" {
   var image = List<u8>()

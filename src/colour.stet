@@ -1,4 +1,5 @@
 // Turns a spectrum into the screen colour that it has in daylight.
+import codec
 import shading { Rgb, rgb, saturate }
 import ./cie { Xyz }
 import ./spectrum { Spectrum, longest_wavelength, shortest_wavelength }
@@ -20,7 +21,13 @@ pub fn Colour.of(spectrum: Spectrum, exposure: Exposure) -> Colour {
 }
 
 // The colour as #rrggbb.
-pub fn Colour.code(self) -> Text { "#{@red.hex(2)}{@green.hex(2)}{@blue.hex(2)}" }
+pub fn Colour.code(self) -> Text {
+  claim result.size == 7 and result[0] == '#'
+  claim codec.hex_decoded(result.bytes[1..]) is some(channels) and channels == [@red, @green, @blue]
+
+  proof codec.hex_round_trip([@red, @green, @blue])
+  "#{codec.hex([@red, @green, @blue])}"
+}
 
 fn tristimulus(spectrum: Spectrum) -> Xyz {
   var total = Xyz { x: 0, y: 0, z: 0 }

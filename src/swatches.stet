@@ -29,6 +29,17 @@ pub fn Sweep.swatches(self, film: Film, exposure: Exposure) -> List<Swatch> {
     every step in 1..@steps { result[step - 1].thickness < result[step].thickness }
   }
 
+  // The steps are even: each is within half a thousandth of a nanometre of its exact place.
+  claim every step, swatch in result {
+    exact = step * (@to.units - @from.units)
+    2 * ((swatch.thickness.units - @from.units) * (@steps - 1) - exact).abs() <= @steps - 1
+  }
+
+  // Each swatch has the colour of its own thickness.
+  claim every swatch in result {
+    swatch.colour == Colour.of(film.spectrum(swatch.thickness), exposure)
+  }
+
   List.filled_by(@steps, step => {
     thickness = @thickness_at(step)
     Swatch { thickness, colour: Colour.of(film.spectrum(thickness), exposure) }
@@ -48,10 +59,16 @@ fn Sweep.thickness_at(self, step: Int) -> Thickness {
 
 // A heading, and then a line for each swatch.
 pub fn table_text(swatches: [Swatch]) -> Text {
+  claim result == "thickness_nm  colour\n" + swatches.flat_map(swatch => swatch.line())
+
   var text = "thickness_nm  colour\n"
   for swatch in swatches {
     text.add("{swatch.thickness.text().pad_start(12)}  {swatch.colour.code()}\n")
   }
 
   text
+}
+
+spec fn Swatch.line(self) -> [u8] {
+  @thickness.text().pad_start(12) + "  " + @colour.code() + "\n"
 }

@@ -3,7 +3,7 @@ import io
 import ./chart
 import ./colour { Exposure }
 import ./film { Angle, Film, Index, Thickness }
-import ./swatches { Count, Sweep, natural_exposure, table_text }
+import ./swatches { Count, Swatch, Sweep, natural_exposure, table_text }
 
 // Saves a chart of a thin film's colour in daylight at each thickness, and prints it as a table.
 data Options {
@@ -43,7 +43,40 @@ spec fn is_request_valid() -> Bool {
   }
 }
 
+// The swatches were made once, for the film, the range and the exposure that were asked for.
+spec fn are_requested(swatches: [Swatch], options: Options) -> Bool {
+  any Sweep.swatches(sweep, film, exposure) returned made {
+    made == swatches
+      and sweep.from == options.from
+      and sweep.to == options.to
+      and sweep.steps == options.steps
+      and film.above == options.above
+      and film.index == options.film
+      and film.below == options.below
+      and film.angle == options.angle
+      and exposure == (options.exposure else natural_exposure(film))
+  }
+}
+
 fn run(options: Options) {
+  // The image and the table show the same swatches.
+  claim Sweep.swatches.calls.size == 1
+  claim before chart.write(swatches, columns, size, _) {
+    are_requested(swatches, options) and columns == options.columns and size == options.size
+  }
+
+  claim if succeeds {
+    any table_text(swatches) returned text {
+      are_requested(swatches, options) and io.printed() == text
+    }
+  }
+
+  // The table is only printed once the whole image has been saved where it was asked for.
+  claim before io.save_with(path, _, _) { path == options.out.path() }
+  claim before io.write_stdout(_) {
+    chart.write.calls.size == 1 and chart.write returned _ and io.save_with returned _
+  }
+
   film = Film {
     above: options.above,
     index: options.film,
@@ -58,6 +91,15 @@ fn run(options: Options) {
 }
 
 fn main() -> u8 {
+  // A request that's accepted is carried out as it was read, and only succeeds if all of it does.
+  claim before run(options) {
+    any cli.read<Options>(_, _, _, _, _) returned asked { identical(asked, options) }
+  }
+
+  claim if cli.read<Options>(_, _, _, _, _) returned _ {
+    run.calls.size == 1 and result == if run returned _ { 0 } else { 1 }
+  }
+
   options = cli.read<Options>("thinfilm") catch e { return cli.report(e) }
   run(options) catch e { return io.report(1, "thinfilm: {e}") }
   0

@@ -16,9 +16,26 @@ pub data Film { above: Index, index: Index, below: Index, angle: Angle }
 
 type Polarisation = s | p
 
+// What the film's two faces do to one polarisation, whatever the thickness and the wavelength. The
+// limits here and in Crossing are only there to prove that the arithmetic never gives a NaN.
+data Faces { contrast: F64, mismatch: F64, coupling: F64 }
+  where -1e7 <= contrast <= 1e7, -1e25 <= mismatch <= 1e25, 0 <= coupling <= 2e13
+
+// What's worked out just once for a whole spectrum.
+data Optics { normal_squared: NormalSquared, s: Faces, p: Faces }
+
+// (n cos θ)² in a medium of index n. It's negative past the critical angle, where no ray enters.
+type NormalSquared = F64 where -3e12 <= it <= 3e12, it == 0 or it.abs() >= 1e-36
+
 // What one trip through the film does to a wave whose phase turns by δ on the way. These are the
 // entries of the film's characteristic matrix, all multiplied by `scale` so that they stay finite.
-data Crossing { cos: F64, sin_over_normal: F64, scale: F64 = 1 }
+data Crossing { cos: Ratio, sin_over_normal: F64, scale: Ratio = 1 }
+  where -1e19 <= sin_over_normal <= 1e19
+
+type Ratio = F64 where -1 <= it <= 1
+
+// In radians. It's never infinite or NaN, so it always has a sine.
+type Phase = F64 where 0 <= it <= 1e22
 
 // Past this path difference, a spectrum's fringes are too close together to give any colour. Well
 // past it, they're closer than the samples, which would turn them into false colours.
@@ -28,13 +45,17 @@ const most_samples = 64
 type Samples = Int where 1 <= it <= most_samples
 
 pub fn Film.spectrum(self, thickness: Thickness) -> Spectrum {
+  // A Reflectance outside 0 to 1 would panic, so this says that there never is one.
+  claim never panics except [checked_ratio]
+
   if @is_too_thick_for_colour(thickness) {
     average = @average_reflectance()
     return Spectrum.of(_ => average)
   }
 
+  optics = @optics()
   samples = @samples_per_nanometre(thickness)
-  Spectrum.of(wavelength => @band_reflectance(thickness, wavelength, samples))
+  Spectrum.of(wavelength => optics.band_reflectance(thickness, wavelength, samples))
 }
 
 fn Film.is_too_thick_for_colour(self, thickness: Thickness) -> Bool {
@@ -62,25 +83,38 @@ fn Film.samples_per_nanometre(self, thickness: Thickness) -> Samples {
 }
 
 // The mean reflectance over the nanometre that's centred on this wavelength.
-fn Film.band_reflectance(
+fn Optics.band_reflectance(
   self,
   thickness: Thickness,
   wavelength: Wavelength,
   samples: Samples,
 ) -> Reflectance {
+  // This is the usual case, and it's quicker without the loop.
+  if samples == 1 { return @reflectance(thickness, F64(wavelength)) }
+
   var total = 0.0
   for sample in 0..samples {
+    invariant 0 <= total <= F64(most_samples) and total <= F64(sample)
+
     offset = (F64(sample) + 0.5) / F64(samples) - 0.5
-    total += @reflectance(thickness, F64(wavelength) + offset)
+    reflectance = @reflectance(thickness, F64(wavelength) + offset)
+    proof sum_stays_within_count(total, reflectance, sample)
+    total += reflectance
   }
 
   total / F64(samples)
 }
 
+// Rounding never takes a sum of reflectances above the number of them.
+proof fn sum_stays_within_count(total: F64, next: Reflectance, count: Int) {
+  require 0 <= count < most_samples, 0 <= total <= F64(most_samples), total <= F64(count)
+  claim 0 <= total + next <= F64(count + 1) by { cases count }
+}
+
 fn Film.average_reflectance(self) -> Reflectance {
   require @normal_squared(@index) > 0
 
-  unpolarised(polarisation => @polarised_average(polarisation))
+  unpolarised(@polarised_average(:s), @polarised_average(:p))
 }
 
 // Over a whole fringe, the light that gets through is the geometric mean of its two extremes.
@@ -93,13 +127,19 @@ fn Film.polarised_average(self, polarisation: Polarisation) -> Reflectance {
 
 // A ceiling on the reflectance, for every thickness and wavelength.
 pub fn Film.peak_reflectance(self) -> Reflectance {
+  claim never panics except [checked_ratio]
+
   // At or past its critical angle, a thick enough film reflects everything.
   if @normal_squared(@index) <= 0 { return 1 }
 
-  unpolarised(polarisation => {
-    (half_wave, quarter_wave) = @extremes(polarisation)
-    max(half_wave, quarter_wave)
-  })
+  unpolarised(@polarised_peak(:s), @polarised_peak(:p))
+}
+
+fn Film.polarised_peak(self, polarisation: Polarisation) -> Reflectance {
+  require @normal_squared(@index) > 0
+
+  (half_wave, quarter_wave) = @extremes(polarisation)
+  if half_wave > quarter_wave { half_wave } else { quarter_wave }
 }
 
 // As the film thickens, its reflectance swings between these two: that of a film which is half a
@@ -109,61 +149,93 @@ fn Film.extremes(self, polarisation: Polarisation) -> (Reflectance, Reflectance)
 
   half_wave = Crossing { cos: -1, sin_over_normal: 0 }
   quarter_wave = Crossing { cos: 0, sin_over_normal: 1 / @normal_squared(@index).sqrt() }
-  (
-    @polarised_reflectance(polarisation, half_wave),
-    @polarised_reflectance(polarisation, quarter_wave),
-  )
+  faces = @faces(polarisation)
+  (faces.reflectance(half_wave), faces.reflectance(quarter_wave))
+}
+
+fn Film.optics(self) -> Optics {
+  Optics { normal_squared: @normal_squared(@index), s: @faces(:s), p: @faces(:p) }
 }
 
 // The fraction of unpolarised light that's reflected, counting every bounce inside the film.
-fn Film.reflectance(self, thickness: Thickness, wavelength: F64) -> Reflectance {
-  crossing = @crossing(tau * to_float(thickness) / wavelength)
-  unpolarised(polarisation => @polarised_reflectance(polarisation, crossing))
+fn Optics.reflectance(self, thickness: Thickness, wavelength: F64) -> Reflectance {
+  require 379 <= wavelength <= 781
+
+  crossing = Crossing.of(@normal_squared, tau * to_float(thickness) / wavelength)
+  unpolarised(@s.reflectance(crossing), @p.reflectance(crossing))
 }
 
 fn to_float(length: Nanometres) -> F64 { F64(length.units) / 1000 }
 
 // Daylight has equal parts of the two polarisations.
-fn unpolarised(reflectance: fn(Polarisation) -> Reflectance) -> Reflectance {
-  (reflectance(:s) + reflectance(:p)) / 2
-}
+fn unpolarised(s: Reflectance, p: Reflectance) -> Reflectance { (s + p) / 2 }
 
-// (n cos θ)² in a medium of index n, by Snell's law. It's negative past the critical angle, where
-// no ray enters that medium. Written with a sine, it would lose its precision at grazing angles.
-fn Film.normal_squared(self, index: Index) -> F64 {
-  (index - @above) * (index + @above) + square(@above * @angle.to_radians().cos())
+// This is Snell's law. Written with a sine, it would lose its precision at grazing angles.
+fn Film.normal_squared(self, index: Index) -> NormalSquared {
+  claim if index == @above { result >= 0 }
+
+  cos = checked_ratio(@angle.to_radians().cos())
+  value = (index - @above) * (index + @above) + square(@above * cos)
+
+  // The most grazing angle gives 8e-32, so this is just to show that the root is safe to divide by.
+  if value.abs() < 1e-36 { 0 } else { value }
 }
 
 // `vacuum_phase` is how far the phase would turn in going straight through as much vacuum.
-fn Film.crossing(self, vacuum_phase: F64) -> Crossing {
-  normal_squared = @normal_squared(@index)
+fn Crossing.of(normal_squared: NormalSquared, vacuum_phase: F64) -> Crossing {
+  require 0 <= vacuum_phase <= 1e15
+
   if normal_squared == 0 { return Crossing { cos: 1, sin_over_normal: vacuum_phase } }
 
   normal = normal_squared.abs().sqrt()
-  phase = vacuum_phase * normal
+  phase: Phase = vacuum_phase * normal
   if normal_squared > 0 {
-    Crossing { cos: phase.cos_full_range(), sin_over_normal: phase.sin_full_range() / normal }
+    Crossing {
+      cos: checked_ratio(phase.cos_full_range()),
+      sin_over_normal: checked_ratio(phase.sin_full_range()) / normal,
+    }
   } else {
     // Past the critical angle the wave dies away, but some of it tunnels through a thin film.
-    Crossing { cos: 1, sin_over_normal: phase.tanh() / normal, scale: 1 / phase.cosh() }
+    Crossing {
+      cos: 1,
+      sin_over_normal: checked_ratio(phase.tanh()) / normal,
+      scale: checked_ratio(1 / phase.cosh()),
+    }
   }
 }
 
-// This is |r|² from the characteristic matrix (Born and Wolf, Principles of Optics, section 1.6),
-// arranged as a reflected and a transmitted part, neither of which can be negative.
-fn Film.polarised_reflectance(self, polarisation: Polarisation, crossing: Crossing) -> Reflectance {
+fn Film.faces(self, polarisation: Polarisation) -> Faces {
+  claim never panics except [checked_ratio]
+
+  // In total internal reflection, nothing gets through.
   below_squared = @normal_squared(@below)
-  if below_squared <= 0 { return 1 }  // Total internal reflection.
+  if below_squared <= 0 { return Faces { contrast: 0, mismatch: 0, coupling: 0 } }
 
   // Each medium's admittance is n cos θ over its weight.
   above = @normal_squared(@above).sqrt() / polarisation.weight(@above)
   below = below_squared.sqrt() / polarisation.weight(@below)
   weight = polarisation.weight(@index)
-  mismatch = above * below * weight - @normal_squared(@index) / weight
+  prove 0 <= above <= 2e6 and 0 <= below <= 2e6 and 1 <= weight <= 2e12
+  Faces {
+    contrast: above - below,
+    mismatch: above * below * weight - @normal_squared(@index) / weight,
+    coupling: 4 * above * below,
+  }
+}
 
-  reflected = square((above - below) * crossing.cos) + square(mismatch * crossing.sin_over_normal)
-  transmitted = 4 * above * below * square(crossing.scale)
-  reflected / (reflected + transmitted)
+// This is |r|² from the characteristic matrix (Born and Wolf, Principles of Optics, section 1.6),
+// arranged as a reflected and a transmitted part, neither of which can be negative.
+fn Faces.reflectance(self, crossing: Crossing) -> Reflectance {
+  claim never panics
+
+  reflected = square(@contrast * crossing.cos) + square(@mismatch * crossing.sin_over_normal)
+  transmitted = @coupling * square(crossing.scale)
+  prove 0 <= transmitted <= 1e14
+  prove 0 <= reflected
+
+  // If too little gets through to measure, it's all reflected. That rules out 0 / 0 and ∞ / ∞.
+  total = reflected + transmitted
+  if total == reflected { 1 } else { reflected / total }
 }
 
 fn Polarisation.weight(self, index: Index) -> F64 {
@@ -172,5 +244,8 @@ fn Polarisation.weight(self, index: Index) -> F64 {
     :p => square(index)
   }
 }
+
+// The prover can't follow sin, cos, tanh or cosh, so their ranges are checked as the program runs.
+fn checked_ratio(value: F64) -> Ratio { Ratio.of(value) else panic("not from -1 to 1") }
 
 fn square(x: F64) -> F64 { x * x }

@@ -2,6 +2,10 @@ import ./model { airy_reflectance }
 
 const soap = Film { above: 1, index: 1.33, below: 1, angle: 0 }
 
+fn Film.reflectance(self, thickness: Thickness, wavelength: F64) -> Reflectance {
+  @optics().reflectance(thickness, wavelength)
+}
+
 test "a film with no thickness leaves the bare surface" {
   expect soap.reflectance(0, 550) == 0
   expect Film { ..soap, below: 1.5 }.reflectance(0, 550).is_near(0.04, 1e-12)
@@ -71,7 +75,7 @@ test "a spectrum has each wavelength's reflectance, or a thick film's average" (
     expected = if film.is_too_thick_for_colour(thickness) {
       film.average_reflectance()
     } else {
-      film.band_reflectance(thickness, wavelength, film.samples_per_nanometre(thickness))
+      film.optics().band_reflectance(thickness, wavelength, film.samples_per_nanometre(thickness))
     }
 
     expect spectrum.at(wavelength) == expected

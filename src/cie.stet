@@ -20,6 +20,8 @@ pub fn daylight_stimulus(wavelength: Wavelength) -> Xyz {
 }
 
 fn row(position: Int) -> (Wavelength, Xyz, F64) {
+  require 0 <= position < rows.size
+
   (wavelength, x, y, z, power) = rows[position]
   (wavelength, Xyz { x, y, z }, power)
 }

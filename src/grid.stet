@@ -42,7 +42,7 @@ pub fn Grid.part_at(self, x: Int, y: Int) -> Part {
 }
 
 // How far a pixel is from its cell's swatch along one axis, given its offset in the cell.
-fn Grid.distance_outside(self, offset: Int) -> Int {
+fn Grid.distance_outside(self, offset: Size) -> Int {
   first = gap / 2
   last = first + @size - 1
   if offset < first { first - offset } else if offset > last { offset - last } else { 0 }

@@ -1,4 +1,4 @@
-import ./spectrum { Reflectance }
+import ./spectrum { Reflectance, Wavelength }
 
 fn flat(level: Reflectance, exposure: Exposure = 1) -> Colour {
   Colour.of(Spectrum.of(_ => level), exposure)
@@ -21,6 +21,17 @@ test "exposure multiplies the light, however large it is" {
   expect flat(0.045, exposure: 4).code() == "#767676"
   expect flat(1, exposure: F64.max_value()).code() == "#ffffff"
   expect flat(0, exposure: F64.max_value()).code() == "#000000"
+}
+
+test "any band of light, at any exposure, has a colour" (
+  from: Wavelength,
+  to: Wavelength,
+  level: Reflectance,
+  exposure: Exposure,
+) {
+  spectrum = Spectrum.of(wavelength => if from <= wavelength <= to { level } else { 0 })
+  colour = Colour.of(spectrum, exposure)
+  if from > to or level == 0 { expect colour.code() == "#000000" }
 }
 
 test "sRGB's primaries each light one channel" {

@@ -17,8 +17,12 @@ fn Complex.over(self, other: Complex) -> Complex {
   self * Complex { re: other.re, im: -other.im } / other.norm()
 }
 
-// Fresnel's coefficients at each face, and Airy's sum.
 pub fn airy_reflectance(film: Film, thickness: F64, wavelength: F64) -> F64 {
+  polarised_airy(film, thickness, wavelength).sum() / 2
+}
+
+// Fresnel's coefficients at each face, and Airy's sum, for the s and then the p polarisation.
+pub fn polarised_airy(film: Film, thickness: F64, wavelength: F64) -> List<F64> {
   indexes: [F64; 3] = [film.above, film.index, film.below]
   cosines = indexes.map(index => {
     rest = 1 - (film.above * (film.angle * pi / 180).sin() / index).powi(2)
@@ -28,8 +32,7 @@ pub fn airy_reflectance(film: Film, thickness: F64, wavelength: F64) -> F64 {
   phase = cosines[1] * (2 * tau * film.index * thickness / wavelength)
   round_trip = Complex { re: phase.re.cos(), im: phase.re.sin() } * (-phase.im).exp()
 
-  var total = 0.0
-  for is_p in [false, true] {
+  [false, true].map(is_p => {
     faces = [0, 1].map(i => {
       near = cosines[i] * indexes[if is_p { i + 1 } else { i }]
       far = cosines[i + 1] * indexes[if is_p { i } else { i + 1 }]
@@ -37,10 +40,8 @@ pub fn airy_reflectance(film: Film, thickness: F64, wavelength: F64) -> F64 {
     })
 
     echo = faces[1] * round_trip
-    total += ((faces[0] + echo) / (Complex { re: 1 } + faces[0] * echo)).norm()
-  }
-
-  total / 2
+    ((faces[0] + echo) / (Complex { re: 1 } + faces[0] * echo)).norm()
+  })
 }
 
 // The red, green and blue levels, from 0 to 255. However thick the film is, this follows every

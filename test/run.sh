@@ -18,6 +18,16 @@ test "$(wc -l < table)" -eq 20002
 tail -n +2 table | LC_ALL=C sort -c -n -u
 expect_image large.ppm 2408 1220
 
+# The top left pixel of every swatch has the colour on its line of the table.
+tail -c $((3 * 2408 * 1220)) large.ppm | od -An -v -tx1 -w$((3 * 2408)) | awk '
+  NR % 12 == 9 {
+    for (column = 0; column < 200 && found++ < 20001; column++) {
+      at = 3 * (8 + 12 * column)
+      print "#" $(at + 1) $(at + 2) $(at + 3)
+    }
+  }' > drawn
+awk 'NR > 1 { print $2 }' table | cmp - drawn
+
 code=0
 "$PROGRAM" --film 0.9 --out refused.ppm > table 2> message || code=$?
 test "$code" -eq 2

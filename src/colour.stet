@@ -25,7 +25,6 @@ pub fn Colour.code(self) -> Text {
   claim result.size == 7 and result[0] == '#'
   claim codec.hex_decoded(result.bytes[1..]) is some(channels) and channels == [@red, @green, @blue]
 
-  proof codec.hex_round_trip([@red, @green, @blue])
   "#{codec.hex([@red, @green, @blue])}"
 }
 

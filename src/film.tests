@@ -91,6 +91,11 @@ test "an ordinary film is sampled once, at each whole nanometre" {
   }
 }
 
+test "a band's samples are centred on its wavelength" {
+  expected = (airy_reflectance(soap, 900, 549.75) + airy_reflectance(soap, 900, 550.25)) / 2
+  expect soap.optics().band_reflectance(900, 550, samples: 2).is_near(expected, 1e-12)
+}
+
 test "fringes are averaged past a path difference of 40 µm, and not before" {
   film = Film { ..soap, index: 2 }
   expect film.spectrum(10_000).at(500) < 1e-12

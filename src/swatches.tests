@@ -44,6 +44,11 @@ test "a soap film goes through Newton's colours" {
   expect min(yellow.red, yellow.green) > 2 * Int(yellow.blue)
 }
 
+test "a very faint film is brightened too" {
+  faint = Film { ..soap, index: 1.0001 }
+  expect natural_colour(faint, 133) is Colour { red: 235..=255, green: 235..=255, blue: 235..=255 }
+}
+
 test "a film that matches both media is black" (index: Index, angle: Angle, thickness: Thickness) {
   film = Film { above: index, index, below: index, angle }
   expect natural_colour(film, thickness).code() == "#000000"
@@ -80,11 +85,12 @@ test "so do oil on water, a glaze at a slant, and a gap between prisms" {
   expect_true_colour(film, each(60, 330, 710, 1500, 3100, 6400, 13_000))
 }
 
-// With one sample for each nanometre, these were from 2 to 7 levels out.
+// With one sample for each nanometre, these were up to 7 levels out.
 test "a film that reflects nearly everything has no false tint" {
   expect_true_colour(Film { ..soap, angle: 85 }, 22_617.537)
   expect_true_colour(Film { ..soap, angle: 89 }, 5507.084)
   expect_true_colour(Film { ..soap, angle: 89.7 }, 21_530.433)
+  expect_true_colour(Film { ..soap, index: 2.4, angle: 70 }, 8794.801)
   expect_true_colour(Film { ..soap, index: 100 }, 188.797)
   expect_true_colour(Film { above: 1.5, index: 1, below: 1.5, angle: 41.7 }, 303_815.887)
 }

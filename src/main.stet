@@ -93,6 +93,10 @@ fn run(options: Options) {
 }
 
 fn main() -> u8 {
+  // The command line is always read, and there's no second image or table.
+  claim cli.read<Options>(_, _, _, _, _) called
+  claim io.save_with.calls.size <= 1 and io.write_stdout.calls.size <= 1
+
   // A request that's accepted is carried out as it was read, and only succeeds if all of it does.
   claim before run(options) {
     any cli.read<Options>(_, _, _, _, _) returned asked { identical(asked, options) }

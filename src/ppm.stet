@@ -48,7 +48,7 @@ fn add_pixel<E>(colour: Colour, add: fn([u8]) fails E) {
 }
 
 // A claim can't name the calls of `add`, so it's only called here.
-fn add_bytes<E>(bytes: [u8], add: fn([u8]) fails E) { add(bytes) }
+inline fn add_bytes<E>(bytes: [u8], add: fn([u8]) fails E) { add(bytes) }
 
 test "the header is followed by each row's pixels" {
   var image = List<u8>()

@@ -52,6 +52,20 @@ test "with no exposure given, the chart is brightened" with scenarios {
   })
 }
 
+test "a coating on silicon at a steep angle is brightened just as far" with scenarios {
+  with_tool(() => {
+    expected = """
+      thickness_nm  colour
+             0.000  #fafafa
+           100.000  #f4dfb7
+           200.000  #dcfafe
+
+      """
+    expect run_chart("--film 1.38 --below 3.5 --angle 73 --to 200 --steps 3")
+      == CommandResult { stdout: expected }
+  })
+}
+
 // A soap film, from 0 to 1,180 nm in steps of 20. At 580 nm, the separate program has a blue of
 // 230.4998, which is too near a tie to say which way it rounds. This one rounds it up.
 const soap_chart = """

@@ -44,6 +44,16 @@ pub fn polarised_airy(film: Film, thickness: F64, wavelength: F64) -> List<F64> 
   })
 }
 
+// The most that the film reflects, found by trying thicknesses. Up to a quarter wave, it takes
+// every reflectance that it ever does. Past its critical angle it has no fringes, and thickest is
+// brightest.
+pub fn most_reflected(film: Film) -> F64 {
+  normal_squared = film.index.powi(2) - (film.above * (film.angle * pi / 180).sin()).powi(2)
+  thickest = if normal_squared > 0 { 550 / 4.0 / normal_squared.sqrt() } else { 1e9 }
+  tried = List.filled_by(4001, step => airy_reflectance(film, thickest * F64(step) / 4000, 550))
+  tried.max() else panic("no samples")
+}
+
 // The red, green and blue levels, from 0 to 255. However thick the film is, this follows every
 // fringe, with 100 samples for each nanometre.
 pub fn true_levels(film: Film, thickness: F64, exposure: F64) -> List<F64> {

@@ -101,19 +101,29 @@ type Hundredths = Int where 100 <= it <= 400
 type TenthsOfDegree = Int where 0 <= it < 900
 type WholeNanometres = Int where 0 <= it <= 25_000
 
-test "any film of real materials has its true colour" (
+data RealFilm {
   above: ViewerHundredths,
   index: Hundredths,
   below: Hundredths,
   angle: TenthsOfDegree,
-  thickness: WholeNanometres,
-) {
-  film = Film {
-    above: F64(above) / 100,
-    index: F64(index) / 100,
-    below: F64(below) / 100,
-    angle: F64(angle) / 10,
-  }
+}
 
-  expect_true_colour(film, Nanometres.units(thickness * 1000))
+fn RealFilm.film(self) -> Film {
+  Film {
+    above: F64(@above) / 100,
+    index: F64(@index) / 100,
+    below: F64(@below) / 100,
+    angle: F64(@angle) / 10,
+  }
+}
+
+test "any film of real materials has its true colour" (real: RealFilm, thickness: WholeNanometres) {
+  expect_true_colour(real.film(), Nanometres.units(thickness * 1000))
+}
+
+test "the most that any film of real materials reflects is brightened to white" (real: RealFilm) {
+  film = real.film()
+  if film.above == film.index == film.below { return }  // It reflects nothing, and stays black.
+
+  expect (model.most_reflected(film) * natural_exposure(film)).is_near(1, 1e-5)
 }

@@ -22,8 +22,6 @@
 - Past a path difference of 40 µm (a soap film 15 µm thick), the fringes are averaged to a grey.
 - Past a critical angle, light is totally reflected, or tunnels through the film if it's thin.
 - The automatic exposure doesn't depend on the range, so a thickness keeps its colour across charts.
-- The automatic exposure takes each polarisation at its own peak. At some steep angles no thickness
-  has both, so the brightest swatch is a little short of white.
 - A colour that sRGB can't show has each channel clamped.
 - Swatches have a grey outline and are 8 pixels apart. The rest of a short last row is left empty.
 - The image replaces any file of that name. It's saved first, and if that fails no table is printed.

@@ -34,6 +34,10 @@ data Crossing { cos: Ratio, sin_over_normal: F64, scale: Ratio = 1 }
 
 type Ratio = F64 where -1 <= it <= 1
 
+// As a film thickens, each polarisation's reflectance swings between two extremes. This is sin² δ,
+// which is 0 for a film that's half a wave thick, and 1 for one that's a quarter.
+type Swing = F64 where 0 <= it <= 1
+
 // In radians. It's never infinite or NaN, so it always has a sine.
 type Phase = F64 where 0 <= it <= 1e22
 
@@ -121,36 +125,39 @@ fn Film.average_reflectance(self) -> Reflectance {
 fn Film.polarised_average(self, polarisation: Polarisation) -> Reflectance {
   require @normal_squared(@index) > 0
 
-  (half_wave, quarter_wave) = @extremes(polarisation)
+  faces = @faces(polarisation)
+  half_wave = faces.reflectance(Crossing.at(@normal_squared(@index), swing: 0))
+  quarter_wave = faces.reflectance(Crossing.at(@normal_squared(@index), swing: 1))
   1 - ((1 - half_wave) * (1 - quarter_wave)).sqrt()
 }
 
-// A ceiling on the reflectance, for every thickness and wavelength.
+// The most that the film reflects, at any thickness and wavelength.
 pub fn Film.peak_reflectance(self) -> Reflectance {
   claim never panics except [checked_ratio]
 
   // At or past its critical angle, a thick enough film reflects everything.
   if @normal_squared(@index) <= 0 { return 1 }
 
-  unpolarised(@polarised_peak(:s), @polarised_peak(:p))
+  // One polarisation may brighten as the other dims, so the peak can be anywhere in a fringe. But
+  // each is concave in the swing, so their mean has one peak, and ever smaller steps climb to it.
+  optics = @optics()
+  var best: Swing = 0, step: Swing = 1
+  for _ in 0..53 {  // That's as many bits as a float has.
+    for swing in [(best - step).clamp(0, 1), (best + step).clamp(0, 1)] {
+      if optics.reflectance_at(swing) > optics.reflectance_at(best) { best = swing }
+    }
+
+    step /= 2
+  }
+
+  optics.reflectance_at(best)
 }
 
-fn Film.polarised_peak(self, polarisation: Polarisation) -> Reflectance {
-  require @normal_squared(@index) > 0
+fn Optics.reflectance_at(self, swing: Swing) -> Reflectance {
+  require @normal_squared > 0
 
-  (half_wave, quarter_wave) = @extremes(polarisation)
-  if half_wave > quarter_wave { half_wave } else { quarter_wave }
-}
-
-// As the film thickens, its reflectance swings between these two: that of a film which is half a
-// wave thick, and that of one which is a quarter.
-fn Film.extremes(self, polarisation: Polarisation) -> (Reflectance, Reflectance) {
-  require @normal_squared(@index) > 0
-
-  half_wave = Crossing { cos: -1, sin_over_normal: 0 }
-  quarter_wave = Crossing { cos: 0, sin_over_normal: 1 / @normal_squared(@index).sqrt() }
-  faces = @faces(polarisation)
-  (faces.reflectance(half_wave), faces.reflectance(quarter_wave))
+  crossing = Crossing.at(@normal_squared, swing)
+  unpolarised(@s.reflectance(crossing), @p.reflectance(crossing))
 }
 
 fn Film.optics(self) -> Optics {
@@ -202,6 +209,12 @@ fn Crossing.of(normal_squared: NormalSquared, vacuum_phase: F64) -> Crossing {
       scale: checked_ratio(1 / phase.cosh()),
     }
   }
+}
+
+fn Crossing.at(normal_squared: NormalSquared, swing: Swing) -> Crossing {
+  require normal_squared > 0
+
+  Crossing { cos: (1 - swing).sqrt(), sin_over_normal: swing.sqrt() / normal_squared.sqrt() }
 }
 
 fn Film.faces(self, polarisation: Polarisation) -> Faces {

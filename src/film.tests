@@ -1,4 +1,4 @@
-import ./model { airy_reflectance, polarised_airy }
+import ./model { airy_reflectance, most_reflected }
 
 const soap = Film { above: 1, index: 1.33, below: 1, angle: 0 }
 
@@ -118,13 +118,11 @@ test "the peak is at a quarter wave for a free film, and at no thickness for a c
   expect Film { ..soap, below: 1.5 }.peak_reflectance().is_near(0.04, 1e-12)
 }
 
-// Past Brewster's angle at just one face, as for oil on water at 70°, the two peak at different
-// thicknesses. So no thickness need reach their mean.
-test "the peak is the mean of each polarisation's own" {
+// Past Brewster's angle at just one face, as for oil on water at 70°, the two polarisations peak at
+// different thicknesses.
+test "the peak is the most that any one thickness reflects" {
   film = Film { above: 1, index: 1.47, below: each(1, 1.33, 2), angle: each(0, 30, 70) }
-  reached = List.filled_by(1000, at => polarised_airy(film, F64(at) / 4, 550))
-  peaks = [0, 1].map(which => reached.map(pair => pair[which]).max() else panic("no samples"))
-  expect film.peak_reflectance().is_near(peaks.sum() / 2, 1e-5)
+  expect film.peak_reflectance().is_near(most_reflected(film), 1e-5)
 }
 
 expect Film { above: 1.5, index: 1, below: 1.5, angle: 60 }.peak_reflectance() == 1

@@ -22,7 +22,7 @@ pub fn airy_reflectance(film: Film, thickness: F64, wavelength: F64) -> F64 {
 }
 
 // Fresnel's coefficients at each face, and Airy's sum, for the s and then the p polarisation.
-pub fn polarised_airy(film: Film, thickness: F64, wavelength: F64) -> List<F64> {
+fn polarised_airy(film: Film, thickness: F64, wavelength: F64) -> List<F64> {
   indexes: [F64; 3] = [film.above, film.index, film.below]
   cosines = indexes.map(index => {
     rest = 1 - (film.above * (film.angle * pi / 180).sin() / index).powi(2)

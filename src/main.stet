@@ -37,7 +37,10 @@ Options is cli.Cli {
 // Nothing is saved or printed until the command line has been found to make sense.
 claim before io.save_with(_, _, _) { is_request_valid() }
 claim before io.write_stdout(_) { is_request_valid() }
+
+// There's no other way to save or print, apart from --help.
 claim never uses files except [io.save_with]
+claim never uses Stdout except [io.write_stdout, cli.read, cli.report]
 
 spec fn is_request_valid() -> Bool {
   any cli.read<Options>(_, _, _, _, _) returned options {
@@ -78,6 +81,9 @@ fn run(options: Options) {
   claim before io.write_stdout(_) {
     chart.write.calls.size == 1 and chart.write returned _ and io.save_with returned _
   }
+
+  // It succeeds if both have been written, and only then.
+  claim succeeds == (io.save_with returned _ and io.write_stdout returned _)
 
   film = Film {
     above: options.above,

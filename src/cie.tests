@@ -19,6 +19,20 @@ test "daylight has the chromaticity of D65" {
   expect (white.y / total).is_near(0.32903, 5e-6)
 }
 
+// Illuminant A is defined by Planck's law, so this doesn't rest on another table.
+test "a tungsten lamp has the chromaticity of illuminant A" {
+  var white = Xyz { x: 0, y: 0, z: 0 }
+  for position in 0..rows.size {
+    (wavelength, colour_match, _) = row(position)
+    length = F64(wavelength)
+    white += colour_match / (length.powi(5) * ((1.435e7 / (2848 * length)).exp() - 1))
+  }
+
+  total = white.x + white.y + white.z
+  expect (white.x / total).is_near(0.44758, 1e-5)
+  expect (white.y / total).is_near(0.40745, 1e-5)
+}
+
 test "a wavelength between two rows takes more from the nearer one" {
   expect daylight_stimulus(556).y.is_near(0.999 * 101.6184, 1e-9)
 }

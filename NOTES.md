@@ -6,6 +6,15 @@
   eye adapts to a bubble against a dark ground. `--exposure 1` gives the true brightness.
 - **May a range start and end at the same thickness?** The spec refuses only an end that comes
   before the start, so it may. It still gets a swatch for each step, and they're all alike.
+- **Should a huge chart be refused?** The spec gives no limit, so it isn't, and a slip of the finger
+  can fill the disk or the memory. `--size 8000` asks for an image of 11 GB, and 100 million steps
+  need about 3.5 GB of memory. A limit would stop that, but would also refuse some charts that
+  could be made.
+- **Should `--out` take a pipe?** It has to be a file, or /dev/null, so that it's saved whole or not
+  at all. `--out >(pnmtopng > soap.png)` fails with exit code 1. A pipe could be allowed, but
+  standard output already has the table.
+- **Should it refuse to put the image and the table in one file?** `--out x > x` exits with 0, and
+  leaves just the image. To notice that, the program would need access to standard output's file.
 
 ## Rules that must always hold
 1. I get exactly as many swatches as the steps that I asked for.

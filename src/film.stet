@@ -14,7 +14,13 @@ pub type Thickness = Nanometres where it >= 0, "can't be negative"
 // The light and the viewer are both in the medium above.
 pub data Film { above: Index, index: Index, below: Index, angle: Angle }
 
-type Polarisation = s | p
+pub type Polarisation = s | p
+
+// A thickness as a float. It has room for any Thickness times any other.
+pub type Length = F64 where 0 <= it <= 1e32
+
+// A medium's n cos θ over its weight, or 0 if no ray enters it.
+pub type Admittance = F64 where 0 <= it <= 2e6
 
 // What the film's two faces do to one polarisation, whatever the thickness and the wavelength. The
 // limits here and in Crossing are only there to prove that the arithmetic never gives a NaN.
@@ -25,21 +31,21 @@ data Faces { contrast: F64, mismatch: F64, coupling: F64 }
 data Optics { normal_squared: NormalSquared, s: Faces, p: Faces }
 
 // (n cos θ)² in a medium of index n. It's negative past the critical angle, where no ray enters.
-type NormalSquared = F64 where -3e12 <= it <= 3e12, it == 0 or it.abs() >= 1e-36
+pub type NormalSquared = F64 where -3e12 <= it <= 3e12, it == 0 or it.abs() >= 1e-36
 
 // What one trip through the film does to a wave whose phase turns by δ on the way. These are the
 // entries of the film's characteristic matrix, all multiplied by `scale` so that they stay finite.
-data Crossing { cos: Ratio, sin_over_normal: F64, scale: Ratio = 1 }
-  where -1e19 <= sin_over_normal <= 1e19
+pub data Crossing { cos: Ratio, sin_over_normal: F64, scale: Ratio = 1 }
+  where -1e31 <= sin_over_normal <= 1e31
 
-type Ratio = F64 where -1 <= it <= 1
+pub type Ratio = F64 where -1 <= it <= 1
 
 // As a film thickens, each polarisation's reflectance swings between two extremes. This is sin² δ,
 // which is 0 for a film that's half a wave thick, and 1 for one that's a quarter.
 type Swing = F64 where 0 <= it <= 1
 
 // In radians. It's never infinite or NaN, so it always has a sine.
-type Phase = F64 where 0 <= it <= 1e22
+type Phase = F64 where 0 <= it <= 1e38
 
 // Past this path difference, a spectrum's fringes are too close together to give any colour. Well
 // past it, they're closer than the samples, which would turn them into false colours.
@@ -178,7 +184,7 @@ fn to_float(length: Nanometres) -> F64 { F64(length.units) / 1000 }
 fn unpolarised(s: Reflectance, p: Reflectance) -> Reflectance { (s + p) / 2 }
 
 // This is Snell's law. Written with a sine, it would lose its precision at grazing angles.
-fn Film.normal_squared(self, index: Index) -> NormalSquared {
+pub fn Film.normal_squared(self, index: Index) -> NormalSquared {
   claim if index == @above { result >= 0 }
 
   cos = checked_ratio(@angle.to_radians().cos())
@@ -189,8 +195,8 @@ fn Film.normal_squared(self, index: Index) -> NormalSquared {
 }
 
 // `vacuum_phase` is how far the phase would turn in going straight through as much vacuum.
-fn Crossing.of(normal_squared: NormalSquared, vacuum_phase: F64) -> Crossing {
-  require 0 <= vacuum_phase <= 1e15
+pub fn Crossing.of(normal_squared: NormalSquared, vacuum_phase: F64) -> Crossing {
+  require 0 <= vacuum_phase <= 1e31
 
   if normal_squared == 0 { return Crossing { cos: 1, sin_over_normal: vacuum_phase } }
 
@@ -221,12 +227,10 @@ fn Film.faces(self, polarisation: Polarisation) -> Faces {
   claim never panics except [checked_ratio]
 
   // In total internal reflection, nothing gets through.
-  below_squared = @normal_squared(@below)
-  if below_squared <= 0 { return Faces { contrast: 0, mismatch: 0, coupling: 0 } }
+  if @normal_squared(@below) <= 0 { return Faces { contrast: 0, mismatch: 0, coupling: 0 } }
 
-  // Each medium's admittance is n cos θ over its weight.
-  above = @normal_squared(@above).sqrt() / polarisation.weight(@above)
-  below = below_squared.sqrt() / polarisation.weight(@below)
+  above = @admittance(@above, polarisation)
+  below = @admittance(@below, polarisation)
   weight = polarisation.weight(@index)
   prove 0 <= above <= 2e6 and 0 <= below <= 2e6 and 1 <= weight <= 2e12
   Faces {
@@ -234,6 +238,11 @@ fn Film.faces(self, polarisation: Polarisation) -> Faces {
     mismatch: above * below * weight - @normal_squared(@index) / weight,
     coupling: 4 * above * below,
   }
+}
+
+pub fn Film.admittance(self, index: Index, polarisation: Polarisation) -> Admittance {
+  normal_squared = @normal_squared(index)
+  if normal_squared <= 0 { 0 } else { normal_squared.sqrt() / polarisation.weight(index) }
 }
 
 // This is |r|² from the characteristic matrix (Born and Wolf, Principles of Optics, section 1.6),
@@ -245,13 +254,18 @@ fn Faces.reflectance(self, crossing: Crossing) -> Reflectance {
   transmitted = @coupling * square(crossing.scale)
   prove 0 <= transmitted <= 1e14
   prove 0 <= reflected
+  reflected_share(reflected, transmitted)
+}
+
+pub fn reflected_share(reflected: F64, transmitted: F64) -> Reflectance {
+  require 0 <= reflected, 0 <= transmitted <= 1e14
 
   // If too little gets through to measure, it's all reflected. That rules out 0 / 0 and ∞ / ∞.
   total = reflected + transmitted
   if total == reflected { 1 } else { reflected / total }
 }
 
-fn Polarisation.weight(self, index: Index) -> F64 {
+pub fn Polarisation.weight(self, index: Index) -> F64 {
   match self {
     :s => 1
     :p => square(index)

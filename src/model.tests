@@ -1,7 +1,8 @@
-// A slow, plain model of a film's colour. It shares only the CIE's data with the code.
+// A slow, plain model of a coating's colour. It shares only the CIE's data with the code.
 import math { pi, tau }
 import ./cie
 import ./film { Film }
+import ./stack { Sheet }
 
 data Complex { re: F64, im: F64 = 0 }
 
@@ -42,6 +43,46 @@ fn polarised_airy(film: Film, thickness: F64, wavelength: F64) -> List<F64> {
     echo = faces[1] * round_trip
     ((faces[0] + echo) / (Complex { re: 1 } + faces[0] * echo)).norm()
   })
+}
+
+// Each is worked out from its own amplitude, so nothing here makes them add up to 1.
+pub data Fractions { reflected: F64, transmitted: F64 }
+
+pub Fractions is vector
+
+// Unpolarised light that meets the sheets, between the film's two media and at its angle.
+pub fn stack_fractions(film: Film, sheets: [Sheet], wavelength: F64) -> Fractions {
+  (rouard(film, sheets, wavelength, is_p: false) + rouard(film, sheets, wavelength, is_p: true)) / 2
+}
+
+// Rouard's method: Airy's sum for the last layer stands in for the far face of the one before.
+fn rouard(film: Film, sheets: [Sheet], wavelength: F64, is_p: Bool) -> Fractions {
+  sine = film.above * (film.angle * pi / 180).sin()
+  one = Complex { re: 1 }
+  below = admittance(film.below, sine, is_p)
+  var far = below, r = Complex { re: 0 }, t = one
+  for at in reverse 0..=sheets.size {
+    sheet = if at == 0 { Sheet { index: film.above, thickness: 0 } } else { sheets[at - 1] }
+    near = admittance(sheet.index, sine, is_p)
+    face = (near - far) / (near + far)
+    phase = normal(sheet.index, sine) * (tau * sheet.thickness / wavelength)
+    trip = Complex { re: phase.re.cos(), im: phase.re.sin() } * (-phase.im).exp()
+    t = t * (one + face) / (one + face * r) * trip
+    r = (face + r) / (one + face * r) * trip * trip
+    far = near
+  }
+
+  Fractions { reflected: r.norm(), transmitted: t.norm() * below.re / far.re }
+}
+
+// n cos θ, where `sine` is the n sin θ that Snell's law keeps the same in every medium.
+fn normal(index: F64, sine: F64) -> Complex {
+  rest = index * index - sine * sine
+  if rest >= 0 { Complex { re: rest.sqrt() } } else { Complex { re: 0, im: (-rest).sqrt() } }
+}
+
+fn admittance(index: F64, sine: F64, is_p: Bool) -> Complex {
+  normal(index, sine) / if is_p { index * index } else { 1 }
 }
 
 // The most that the film reflects, found by trying thicknesses. Up to a quarter wave, it takes

@@ -1,0 +1,60 @@
+import ./model
+
+const on_glass = Film { above: 1, index: 1, below: 1.52, angle: 0 }
+
+fn reflectance(film: Film, sheets: [Sheet], wavelength: F64) -> F64 {
+  Polarisation.all.sum(polarisation => Stack(film, sheets, polarisation).reflectance(wavelength))
+    / 2
+}
+
+// Pairs of layers that are each a quarter of a wave thick at 550 nm.
+fn mirror(high: Index, low: Index, pairs: Int) -> List<Sheet> {
+  List.filled_by(2 * pairs, at => {
+    index = if at % 2 == 0 { high } else { low }
+    Sheet { index, thickness: 550 / 4.0 / index }
+  })
+}
+
+test "a quarter-wave mirror reflects what the textbook says" {
+  pairs = each(1, 2, 8, 50)
+  admittance = 1.52 * (2.3 / 1.46).powi(2 * pairs)
+  expected = ((admittance - 1) / (admittance + 1)).powi(2)
+  expect reflectance(on_glass, mirror(2.3, 1.46, pairs), 550).is_near(expected, 1e-12)
+}
+
+test "a mirror whose fields would overflow reflects everything" {
+  expect reflectance(on_glass, mirror(1e6, 1, 50), 550) == 1
+}
+
+test "one sheet reflects as a film does" {
+  film = Film { above: each(1, 1.9), index: each(1, 2.4), below: 1.33, angle: each(0, 40, 85) }
+  expected = model.airy_reflectance(film, 280, 555)
+  expect reflectance(film, [Sheet { index: film.index, thickness: 280 }], 555)
+    .is_near(expected, 1e-9)
+}
+
+test "unlike layers match the model, in their order, and it loses no light" {
+  film = Film { ..on_glass, above: each(1, 1.6, 3), angle: each(0, 25, 50, 85) }
+  sheets = [
+    Sheet { index: 2.3, thickness: 60 },
+    Sheet { index: 1, thickness: 35 },
+    Sheet { index: 4, thickness: each(0, 410) },
+    Sheet { index: 1.38, thickness: 90 },
+  ]
+
+  wavelength = each(380.0, 555.5, 780.0)
+  expected = model.stack_fractions(film, sheets, wavelength)
+  expect reflectance(film, sheets, wavelength).is_near(expected.reflected, 1e-9)
+  expect (1 - reflectance(film, sheets, wavelength)).is_near(expected.transmitted, 1e-9)
+}
+
+test "nothing jumps at an inner layer's critical angle" {
+  prisms = Film { above: 2, index: 1, below: 2, angle: F64.asin(0.5).to_degrees() }
+  nearby = Film { ..prisms, angle: prisms.angle + each(-1e-9, -4e-15, 4e-15, 1e-9) }
+  sheets = mirror(2.3, 1, 3)
+  expect reflectance(nearby, sheets, 500).is_near(reflectance(prisms, sheets, 500), 1e-8)
+}
+
+test "a stack's reflectance is from 0 to 1" (film: Film, sheets: List<Sheet>) {
+  expect 0 <= reflectance(film, sheets, 380) <= 1
+}

@@ -1,10 +1,10 @@
 // The optics of many clear layers, for one polarisation at one wavelength. Lengths are in
 // nanometres.
-import math { tau }
+import math { pi, tau }
 import ./film {
   Admittance, Crossing, Film, Index, Length, NormalSquared, Polarisation, Ratio, reflected_share,
 }
-import ./spectrum { Reflectance }
+import ./sampling { FineWavelength, Sample }
 
 // A layer whose thickness is known.
 pub data Sheet { index: Index, thickness: Length }
@@ -37,32 +37,51 @@ Complex is vector
 
 // The two fields along a face, which are the electric and the magnetic for the s polarisation, and
 // the other way round for p. A good mirror's would overflow, so both are multiplied by `scale`.
-data Wave { first: Complex, second: Complex, scale: Ratio = 1 }
+// `half_turns` is the phase of `first`, with all its turns counted, to the nearest multiple of π.
+data Wave { first: Complex, second: Complex, scale: Ratio = 1, half_turns: F64 = 0 }
 
 // This counts every bounce. It starts from the one wave that leaves through the medium below, and
 // works back to the viewer through each layer's characteristic matrix.
-pub fn Stack.reflectance(self, wavelength: F64) -> Reflectance {
-  require 379 <= wavelength <= 781
-
+pub fn Stack.sample(self, wavelength: FineWavelength) -> Sample {
   var wave = Wave { first: Complex { re: 1 }, second: Complex { re: @below } }
   for layer in reverse @layers { wave = wave.before(layer, wavelength) }
 
   reflected = wave.first * @above - wave.second
-  reflected_share(reflected.squared_size(), 4 * @above * @below * wave.scale * wave.scale)
+  transmitted = 4 * @above * @below * wave.scale * wave.scale
+
+  // The incident wave is always within a quarter turn of `first`.
+  incident = (wave.first * @above + wave.second) * sign_after(wave.half_turns)
+  Sample {
+    reflectance: reflected_share(reflected.squared_size(), transmitted),
+    phase: wave.half_turns * pi + incident.im.atan2(incident.re),
+  }
 }
 
 // The wave at a layer's near face, given this one at its far face.
-fn Wave.before(self, layer: TiltedSheet, wavelength: F64) -> Wave {
-  require 379 <= wavelength <= 781
-
-  crossing = Crossing.of(layer.normal_squared, tau * layer.thickness / wavelength)
+fn Wave.before(self, layer: TiltedSheet, wavelength: FineWavelength) -> Wave {
+  vacuum_phase = tau * layer.thickness / wavelength
+  crossing = Crossing.of(layer.normal_squared, vacuum_phase)
   sin_over_admittance = crossing.sin_over_normal * layer.weight
   sin_times_admittance = crossing.sin_over_normal * (layer.normal_squared / layer.weight)
   first = @first * crossing.cos + @second.times_i() * sin_over_admittance
   second = @second * crossing.cos + @first.times_i() * sin_times_admittance
 
+  // The real part changes sign once in each whole half wave, and at most once in what's left.
+  half_waves = (vacuum_phase * max(layer.normal_squared, 0).sqrt() / pi).floor()
+  var half_turns = @half_turns + half_waves
+  if first.re * sign_after(half_turns) < 0 { half_turns += 1 }
+
   shrink = 1 / max(1, max(first.largest_part(), second.largest_part()))
-  Wave { first: first * shrink, second: second * shrink, scale: @scale * crossing.scale * shrink }
+  Wave {
+    first: first * shrink,
+    second: second * shrink,
+    scale: @scale * crossing.scale * shrink,
+    half_turns,
+  }
+}
+
+fn sign_after(half_turns: F64) -> F64 {
+  if (half_turns / 2).floor() * 2 == half_turns { 1 } else { -1 }
 }
 
 fn Complex.times_i(self) -> Complex { Complex { re: -@im, im: @re } }

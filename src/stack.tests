@@ -3,8 +3,9 @@ import ./model
 const on_glass = Film { above: 1, index: 1, below: 1.52, angle: 0 }
 
 fn reflectance(film: Film, sheets: [Sheet], wavelength: F64) -> F64 {
-  Polarisation.all.sum(polarisation => Stack(film, sheets, polarisation).reflectance(wavelength))
-    / 2
+  Polarisation.all.sum(
+    polarisation => Stack(film, sheets, polarisation).sample(wavelength).reflectance
+  ) / 2
 }
 
 // Pairs of layers that are each a quarter of a wave thick at 550 nm.
@@ -57,4 +58,20 @@ test "nothing jumps at an inner layer's critical angle" {
 
 test "a stack's reflectance is from 0 to 1" (film: Film, sheets: List<Sheet>) {
   expect 0 <= reflectance(film, sheets, 380) <= 1
+}
+
+test "the phase of plain vacuum counts every turn" {
+  vacuum =
+    Stack(Film { ..on_glass, below: 1 }, List.filled(7, Sheet { index: 1, thickness: 900 }), :s)
+  wavelength = each(380.0, 450.0, 600.0, 777.7)
+  expect vacuum.sample(wavelength).phase.is_near(tau * 6300 / wavelength, 1e-9)
+}
+
+// A miscounted turn would be a jump of π, which could hide a line.
+test "the phase falls steadily as the wavelength grows, even where light tunnels" {
+  film = Film { above: each(1, 1.6), index: 1, below: 1.9, angle: each(0, 60) }
+  sheets = mirror(2.3, 1, 2) + [Sheet { index: 1.7, thickness: 2000 }] + mirror(1.2, 2, 1)
+  stack = Stack(film, sheets, each(Polarisation.all))
+  phases = List.filled_by(40_001, step => stack.sample(380 + F64(step) / 100).phase)
+  for step in 1..phases.size { expect 0 < phases[step - 1] - phases[step] < 1 }
 }

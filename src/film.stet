@@ -178,10 +178,10 @@ fn Optics.reflectance(self, thickness: Thickness, wavelength: F64) -> Reflectanc
   unpolarised(@s.reflectance(crossing), @p.reflectance(crossing))
 }
 
-fn to_float(length: Nanometres) -> F64 { F64(length.units) / 1000 }
+pub fn to_float(length: Nanometres) -> F64 { F64(length.units) / 1000 }
 
 // Daylight has equal parts of the two polarisations.
-fn unpolarised(s: Reflectance, p: Reflectance) -> Reflectance { (s + p) / 2 }
+pub fn unpolarised(s: Reflectance, p: Reflectance) -> Reflectance { (s + p) / 2 }
 
 // This is Snell's law. Written with a sine, it would lose its precision at grazing angles.
 pub fn Film.normal_squared(self, index: Index) -> NormalSquared {

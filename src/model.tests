@@ -1,6 +1,7 @@
 // A slow, plain model of a coating's colour. It shares only the CIE's data with the code.
 import math { pi, tau }
 import ./cie
+import ./coating { Coating }
 import ./film { Film }
 import ./stack { Sheet }
 
@@ -98,17 +99,39 @@ pub fn most_reflected(film: Film) -> F64 {
 // The red, green and blue levels, from 0 to 255. However thick the film is, this follows every
 // fringe, with 100 samples for each nanometre.
 pub fn true_levels(film: Film, thickness: F64, exposure: F64) -> List<F64> {
+  levels(exposure, 100, wavelength => airy_reflectance(film, thickness, wavelength))
+}
+
+// The same for a coating at exposure 1. The samples are even, so sharp lines need many of them.
+pub fn coating_levels(coating: Coating, thickness: F64, samples: Int) -> List<F64> {
+  var sheets = List<Sheet>()
+  for _ in 0..coating.repeat {
+    sheets.push(Sheet { index: coating.film.index, thickness })
+    for layer in coating.layers {
+      length = match layer.depth {
+        :fixed(nanometres) => F64(nanometres.units) / 1000
+        :times_film(multiple) => thickness * F64(multiple.units) / 1000
+      }
+
+      sheets.push(Sheet { index: layer.index, thickness: length })
+    }
+  }
+
+  levels(1, samples, wavelength => stack_fractions(coating.film, sheets, wavelength).reflected)
+}
+
+fn levels(exposure: F64, samples: Int, fraction_at: fn(F64) -> F64) -> List<F64> {
   var x = 0.0, y = 0.0, z = 0.0, white = 0.0
   for wavelength in 380..780 {
     start = cie.daylight_stimulus(wavelength)
     end = cie.daylight_stimulus(wavelength + 1)
-    for part in 0..100 {
-      share = (F64(part) + 0.5) / 100
+    for part in 0..samples {
+      share = (F64(part) + 0.5) / F64(samples)
       light = start * (1 - share) + end * share
-      reflectance = airy_reflectance(film, thickness, F64(wavelength) + share)
-      x += light.x * reflectance
-      y += light.y * reflectance
-      z += light.z * reflectance
+      fraction = fraction_at(F64(wavelength) + share)
+      x += light.x * fraction
+      y += light.y * fraction
+      z += light.z * fraction
       white += light.y
     }
   }

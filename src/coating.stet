@@ -1,0 +1,46 @@
+// All that lies between the two media: the film and its layers, laid down one or more times.
+import ./film { Film, Polarisation, Thickness, to_float, unpolarised }
+import ./layers { Layer }
+import ./sampling
+import ./spectrum { Spectrum }
+import ./stack { Sheet, Stack }
+
+pub const most_layers = 100
+pub type Repeat = Int where 1 <= it <= most_layers
+
+pub data Coating { film: Film, layers: List<Layer> = [], repeat: Repeat = 1 }
+
+pub fn Coating.layer_count(self) -> Int { (1 + @layers.size) * @repeat }
+
+pub fn Coating.is_stack(self) -> Bool { @layer_count() > 1 }
+
+// `thickness` is the film's, here and below.
+pub fn Coating.spectrum(self, thickness: Thickness) -> Spectrum {
+  if @is_stack() { @sharp_spectrum(thickness) } else { @film.spectrum(thickness) }
+}
+
+// The reflectance, with every fringe followed. The thicker the layers, the longer that takes.
+fn Coating.sharp_spectrum(self, thickness: Thickness) -> Spectrum {
+  sheets = @sheets(thickness)
+  s = polarised_spectrum(@film, sheets, :s)
+  p = polarised_spectrum(@film, sheets, :p)
+  Spectrum.of(wavelength => unpolarised(s.at(wavelength), p.at(wavelength)))
+}
+
+fn polarised_spectrum(film: Film, sheets: [Sheet], polarisation: Polarisation) -> Spectrum {
+  stack = Stack(film, sheets, polarisation)
+  sampling.spectrum(wavelength => stack.sample(wavelength))
+}
+
+// Every layer, from the viewer's side to the medium below.
+fn Coating.sheets(self, thickness: Thickness) -> List<Sheet> {
+  List.filled_by(@layer_count(), at => {
+    place = at % (1 + @layers.size)
+    if place == 0 {
+      return Sheet { index: @film.index, thickness: to_float(thickness) }
+    }
+
+    layer = @layers[place - 1]
+    Sheet { index: layer.index, thickness: layer.thickness(thickness) }
+  })
+}

@@ -1,0 +1,129 @@
+import ./colour { Colour }
+import ./film { Index, Nanometres }
+import ./layers { Multiple }
+import ./model
+
+const titania = Film { above: 1, index: 2.3, below: 1.52, angle: 0 }
+
+fn fixed(index: Index, thickness: Thickness) -> Layer { Layer { index, depth: :fixed(thickness) } }
+
+fn times(index: Index, multiple: Multiple) -> Layer {
+  Layer { index, depth: :times_film(multiple) }
+}
+
+test "the film and its layers are laid down in order, and a multiple isn't rounded" {
+  coating = Coating { film: titania, layers: [times(1.46, 0.5), fixed(2.1, 120)], repeat: 2 }
+  set: List<Sheet> = [
+    Sheet { index: 2.3, thickness: 0.001 },
+    Sheet { index: 1.46, thickness: 0.0005 },
+    Sheet { index: 2.1, thickness: 120 },
+  ]
+
+  expect coating.sheets(0.001) == set + set
+}
+
+expect not Coating { film: titania }.is_stack()
+expect Coating { film: titania, repeat: 2 }.is_stack()
+expect Coating { film: titania, layers: [fixed(1, 0)] }.is_stack()
+
+fn Coating.levels(self, thickness: Thickness) -> List<Int> {
+  colour = Colour.of(@spectrum(thickness), 1)
+  [Int(colour.red), Int(colour.green), Int(colour.blue)]
+}
+
+// Rounding to a byte accounts for half of the one level that this allows.
+fn expect_true_colour(coating: Coating, thickness: Thickness, samples: Int) {
+  expected = model.coating_levels(coating, F64(thickness.units) / 1000, samples)
+  for channel, level in coating.levels(thickness) {
+    expect (F64(level) - expected[channel]).abs() <= 1
+  }
+}
+
+test "dichroic glass has its true colour" {
+  film = Film { ..titania, angle: each(0, 45, 80) }
+  dichroic = Coating { film, layers: [times(1.46, 1.6)], repeat: each(8, 50) }
+  expect_true_colour(dichroic, each(45, 80), samples: 50)
+}
+
+// A stack of real materials, of up to 12 layers and less than 20,000 nm of index × thickness.
+type Hundredths = Int where 100 <= it <= 400
+type ViewerHundredths = Int where 100 <= it < 200
+type TenthsOfDegree = Int where 0 <= it < 900
+type WholeNanometres = Int where 0 <= it <= 400
+type FewRepeats = Int where 1 <= it <= 3
+type RealLayers = List<(Hundredths, WholeNanometres)> where it.size <= 3
+
+data RealCoating {
+  above: ViewerHundredths,
+  index: Hundredths,
+  below: Hundredths,
+  angle: TenthsOfDegree,
+  thickness: WholeNanometres,
+  layers: RealLayers,
+  repeat: FewRepeats,
+}
+
+fn whole(length: WholeNanometres) -> Thickness { Nanometres.units(length * 1000) }
+
+fn RealCoating.coating(self) -> Coating {
+  film = Film {
+    above: F64(@above) / 100,
+    index: F64(@index) / 100,
+    below: F64(@below) / 100,
+    angle: F64(@angle) / 10,
+  }
+
+  layers = @layers.map(((index, length)) => fixed(F64(index) / 100, whole(length)))
+  Coating { film, layers, repeat: @repeat }
+}
+
+test "any small stack has its true colour" (real: RealCoating) {
+  set_time_limit(120s)
+  expect_true_colour(real.coating(), whole(real.thickness), samples: 50)
+}
+
+fn expect_same_colour(one: Coating, thickness: Thickness, other: Coating, others: Thickness) {
+  expected = one.levels(thickness)
+  for channel, level in other.levels(others) { expect (level - expected[channel]).abs() <= 1 }
+}
+
+test "spelling out a repeat keeps the colour" (real: RealCoating) {
+  coating = real.coating()
+  var layers = coating.layers
+  for _ in 1..coating.repeat { layers += [times(coating.film.index, 1)] + coating.layers }
+
+  thickness = whole(real.thickness)
+  expect_same_colour(coating, thickness, Coating { film: coating.film, layers }, thickness)
+}
+
+test "splitting a layer in two keeps the colour" (real: RealCoating, rest: WholeNanometres) {
+  coating = real.coating()
+  part = Nanometres.units(min(rest, real.thickness) * 1000)
+  split = Coating { ..coating, layers: [fixed(coating.film.index, part)] + coating.layers }
+  expect_same_colour(coating, whole(real.thickness), split, whole(real.thickness) - part)
+}
+
+test "adding a layer of no thickness keeps the colour" (real: RealCoating, index: Index, at: Size) {
+  coating = real.coating()
+  var padded = copy coating
+  padded.layers.insert(at % (coating.layers.size + 1), fixed(index, 0))
+  expect_same_colour(coating, whole(real.thickness), padded, whole(real.thickness))
+}
+
+// A single film is sampled another way, and is averaged just past the thickest that a stack may be.
+test "so does making a stack of a thick single film" {
+  film = Film {
+    above: each(1, 1.33),
+    index: each(1.25, 4, 100),
+    below: each(1, 1.52),
+    angle: each(0, 48, 85, 89.7),
+  }
+
+  thickness = Nanometres.from_float(each(5003.0, 20_000.0) / film.index, :half_even) else panic("?")
+  expect_same_colour(
+    Coating { film },
+    thickness,
+    Coating { film, layers: [fixed(2, 0)] },
+    thickness,
+  )
+}

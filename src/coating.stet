@@ -6,6 +6,8 @@ import ./spectrum { Spectrum }
 import ./stack { Sheet, Stack }
 
 pub const most_layers = 100
+pub const longest_optical_thickness: F64 = 20_000
+
 pub type Repeat = Int where 1 <= it <= most_layers
 
 pub data Coating { film: Film, layers: List<Layer> = [], repeat: Repeat = 1 }
@@ -14,7 +16,19 @@ pub fn Coating.layer_count(self) -> Int { (1 + @layers.size) * @repeat }
 
 pub fn Coating.is_stack(self) -> Bool { @layer_count() > 1 }
 
-// `thickness` is the film's, here and below.
+// `thickness` is the film's, here and below. A single film may be as thick as it likes.
+pub fn Coating.is_too_thick(self, thickness: Thickness) -> Bool {
+  // An index such as 1.6 isn't exact as a float, which mustn't push a stack over the limit.
+  rounding_error = 5e-10
+  @is_stack() and @optical_thickness(thickness) > longest_optical_thickness + rounding_error
+}
+
+fn Coating.optical_thickness(self, thickness: Thickness) -> F64 {
+  var total = 0.0
+  for sheet in @sheets(thickness) { total += sheet.index * sheet.thickness }
+  total
+}
+
 pub fn Coating.spectrum(self, thickness: Thickness) -> Spectrum {
   if @is_stack() { @sharp_spectrum(thickness) } else { @film.spectrum(thickness) }
 }

@@ -127,3 +127,12 @@ test "so does making a stack of a thick single film" {
     thickness,
   )
 }
+
+test "a stack of exactly 20,000 nm isn't too thick, however its sum rounds" {
+  hundredths = each(100..=300)
+  pairs = each(1, 10, 50)
+  film = Film { ..titania, index: F64(hundredths) / 100 }
+  coating = Coating { film, layers: [times(F64(400 - hundredths) / 100, 1)], repeat: pairs }
+  expect not coating.is_too_thick(Nanometres.units(5_000_000 / pairs))
+  expect coating.is_too_thick(Nanometres.units(5_000_000 / pairs + 1))
+}

@@ -3,14 +3,16 @@ must only panic explicitly
 import cli
 import io
 import ./chart
+import ./coating { Coating, Repeat }
 import ./colour { Exposure }
 import ./film { Angle, Film, Index, Thickness }
-import ./swatches { Count, Swatch, Sweep, natural_exposure, table_text }
+import ./swatches { Count, Swatch, Sweep, default_exposure, table_text, thickest }
 
 // Saves a chart of a thin film's colour in daylight at each thickness, and prints it as a table.
 data Options {
   out: cli.File,         // where to save the chart, as a PPM image
   film: Index,           // the film's refractive index, such as 1.33 for soap or 1.47 for oil
+  repeat: Repeat = 1,    // how many times to lay down the film
   above: Index = 1,      // the index of the medium that you look from
   below: Index = 1,      // the index of the medium behind the film
   angle: Angle = 0,      // the viewing angle, in degrees from straight on
@@ -19,8 +21,12 @@ data Options {
   steps: Count = 60,     // how many thicknesses to show
   columns: Count = 10,   // how many swatches go in a row
   size: Count = 80,      // the side of a swatch, in pixels
-  exposure: Exposure?,   // how many times brighter than life (automatic by default)
-} where from <= to, "--to is less than --from"
+  exposure: Exposure?,   // how many times brighter than life (automatic, or 1 for a stack)
+}
+  where from <= to, "--to is less than --from",
+    not Coating { film: Film { above, index: film, below, angle }, repeat }.is_too_thick(
+      thickest(from, to, steps)
+    ), "index × thickness adds up to more than 20,000 nm over the stack's layers"
 
 Options is cli.Cli {
   out as "-o --out FILE",
@@ -48,18 +54,19 @@ spec fn is_request_valid() -> Bool {
   }
 }
 
-// The swatches were made once, for the film, the range and the exposure that were asked for.
+// The swatches were made once, for the coating, the range and the exposure that were asked for.
 spec fn are_requested(swatches: [Swatch], options: Options) -> Bool {
-  any Sweep.swatches(sweep, film, exposure) returned made {
+  any Sweep.swatches(sweep, coating, exposure) returned made {
     made == swatches
       and sweep.from == options.from
       and sweep.to == options.to
       and sweep.steps == options.steps
-      and film.above == options.above
-      and film.index == options.film
-      and film.below == options.below
-      and film.angle == options.angle
-      and exposure == (options.exposure else natural_exposure(film))
+      and coating.film.above == options.above
+      and coating.film.index == options.film
+      and coating.film.below == options.below
+      and coating.film.angle == options.angle
+      and coating.repeat == options.repeat
+      and exposure == (options.exposure else default_exposure(coating))
   }
 }
 
@@ -92,8 +99,9 @@ fn run(options: Options) {
     angle: options.angle,
   }
 
+  coating = Coating { film, repeat: options.repeat }
   sweep = Sweep { from: options.from, to: options.to, steps: options.steps }
-  swatches = sweep.swatches(film, options.exposure else natural_exposure(film))
+  swatches = sweep.swatches(coating, options.exposure else default_exposure(coating))
   io.save_with(options.out.path(), add => chart.write(swatches, options.columns, options.size, add))
   io.write_stdout(table_text(swatches))
 }

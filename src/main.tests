@@ -101,16 +101,48 @@ table Refusal  | arguments: Str                   | message: Str {
   no_columns   | "--film 1.3 --columns 0"         | "--columns must be 1 to 1000000000"
   no_size      | "--film 1.3 --size 0"            | "--size must be 1 to 1000000000"
   no_exposure  | "--film 1.3 --exposure 0"        | "--exposure: has to be above 0"
+  no_repeats   | "--film 1.3 --repeat 0"          | "--repeat must be 1 to 100"
+  many_repeats | "--film 1.3 --to 1 --repeat 101" | "--repeat must be 1 to 100"
+  part_repeat  | "--film 1.3 --repeat 1.5"        | "--repeat has to be an integer"
   edge_on      | "--film 1.3 --angle 90"          | "--angle: has to be at least 0 and less than 90"
+}
+
+fn expect_refused(arguments: Str, message: Str) {
+  with_tool(() => {
+    expect run_chart(arguments)
+      == CommandResult { exit_code: 2, stderr: "thinfilm: {message} (see --help)\n" }
+    expect read_file("chart.ppm") == "an earlier chart"
+  })
 }
 
 test "a bad request is refused before anything is written" with scenarios {
   refusal = each(Refusal.all)
+  expect_refused(refusal.arguments, refusal.message)
+}
+
+// The request is accepted, and these are the table's colour codes.
+fn expect_codes(arguments: Str, codes: Str) {
   with_tool(() => {
-    expect run_chart(refusal.arguments)
-      == CommandResult { exit_code: 2, stderr: "thinfilm: {refusal.message} (see --help)\n" }
-    expect read_file("chart.ppm") == "an earlier chart"
+    outcome = run_chart("{arguments} --size 1")
+    expect outcome.exit_code == 0
+    expect outcome.stdout.lines()[1..].map(line => line.last_bytes(7)).join(" ") == codes
   })
+}
+
+test "a repeated film is a thicker one, and is only brightened if that's asked for" with scenarios {
+  expect_codes("--film 1.33 --repeat 2 --to 150 --steps 4", "#000000 #4c4f4b #26002c #3a4f33")
+  expect_codes("--film 1.33 --repeat 100 --from 1 --steps 1", "#4c4f4b")
+  expect_codes("--film 1.33 --repeat 2 --from 50 --steps 1 --exposure 12.968", "#f8fff6")
+  expect_codes("--film 1.33 --repeat 1 --from 100 --steps 1", "#f8fff6")
+}
+
+const too_thick = "index × thickness adds up to more than 20,000 nm over the stack's layers"
+
+test "a stack is refused just past 20,000 nm, but a single film isn't" with scenarios {
+  expect_codes("--film 1.25 --repeat 100 --from 160 --steps 1", "#2b2b2b")
+  expect_refused("--film 1.25 --repeat 100 --from 160.001 --steps 1", too_thick)
+  expect_refused("--film 1.25 --repeat 100 --to 160.001 --steps 2", too_thick)
+  expect_codes("--film 1.25 --repeat 1 --from 1e6 --to 1e6 --steps 1 --exposure 1", "#2b2b2b")
 }
 
 test "an index of exactly one, and a range with no length, are accepted" with scenarios {

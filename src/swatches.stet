@@ -1,4 +1,5 @@
 // Chooses the thicknesses to show, and gives each its colour.
+import ./coating { Coating }
 import ./colour { Colour, Exposure }
 import ./film { Film, Nanometres, Thickness }
 
@@ -10,19 +11,30 @@ pub data Sweep { from: Thickness, to: Thickness, steps: Count } where from <= to
 
 pub data Swatch { thickness: Thickness, colour: Colour }
 
+// A stack can reflect nearly everything, so it needs no brightening.
+pub fn default_exposure(coating: Coating) -> Exposure {
+  if coating.is_stack() { 1 } else { natural_exposure(coating.film) }
+}
+
 // Brightens a film until the most that it can reflect is white. The range of thicknesses plays no
 // part, so a thickness has the same colour in every chart of that film.
-pub fn natural_exposure(film: Film) -> Exposure {
+fn natural_exposure(film: Film) -> Exposure {
   // A film that matches both media reflects nothing, and its rounding errors mustn't be brightened.
   faintest_peak = 1e-12
   1 / max(film.peak_reflectance(), faintest_peak)
 }
 
-pub fn Sweep.swatches(self, film: Film, exposure: Exposure) -> List<Swatch> {
+// The last thickness that a sweep with these fields shows.
+pub fn thickest(from: Thickness, to: Thickness, steps: Count) -> Thickness {
+  if steps == 1 { from } else { to }
+}
+
+pub fn Sweep.swatches(self, coating: Coating, exposure: Exposure) -> List<Swatch> {
   claim result.size == @steps
   claim result[0].thickness == @from
   claim if @steps > 1 { result[@steps - 1].thickness == @to }
   claim every step in 1..@steps { result[step - 1].thickness <= result[step].thickness }
+  claim result[@steps - 1].thickness == thickest(@from, @to, @steps)
 
   // No thickness is repeated, if the range has room for every step.
   claim if @to.units - @from.units >= @steps - 1 {
@@ -37,12 +49,12 @@ pub fn Sweep.swatches(self, film: Film, exposure: Exposure) -> List<Swatch> {
 
   // Each swatch has the colour of its own thickness.
   claim every swatch in result {
-    swatch.colour == Colour.of(film.spectrum(swatch.thickness), exposure)
+    swatch.colour == Colour.of(coating.spectrum(swatch.thickness), exposure)
   }
 
   List.filled_by(@steps, step => {
     thickness = @thickness_at(step)
-    Swatch { thickness, colour: Colour.of(film.spectrum(thickness), exposure) }
+    Swatch { thickness, colour: Colour.of(coating.spectrum(thickness), exposure) }
   })
 }
 

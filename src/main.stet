@@ -3,16 +3,18 @@ must only panic explicitly
 import cli
 import io
 import ./chart
-import ./coating { Coating, Repeat }
+import ./coating { Coating, Repeat, most_layers }
 import ./colour { Exposure }
 import ./film { Angle, Film, Index, Thickness }
+import ./layers { Layer, LayerList }
 import ./swatches { Count, Swatch, Sweep, default_exposure, table_text, thickest }
 
 // Saves a chart of a thin film's colour in daylight at each thickness, and prints it as a table.
 data Options {
   out: cli.File,         // where to save the chart, as a PPM image
   film: Index,           // the film's refractive index, such as 1.33 for soap or 1.47 for oil
-  repeat: Repeat = 1,    // how many times to lay down the film
+  layers: LayerList?,    // layers behind it, such as 1.46:1.6x,2.1:120 (INDEX:NM, or x the film's)
+  repeat: Repeat = 1,    // how many times to lay down the film and its layers
   above: Index = 1,      // the index of the medium that you look from
   below: Index = 1,      // the index of the medium behind the film
   angle: Angle = 0,      // the viewing angle, in degrees from straight on
@@ -24,13 +26,19 @@ data Options {
   exposure: Exposure?,   // how many times brighter than life (automatic, or 1 for a stack)
 }
   where from <= to, "--to is less than --from",
-    not Coating { film: Film { above, index: film, below, angle }, repeat }.is_too_thick(
-      thickest(from, to, steps)
-    ), "index × thickness adds up to more than 20,000 nm over the stack's layers"
+    (1 + listed(layers).size) * repeat <= most_layers,
+    "--layers and --repeat make more than 100 layers, counting the film",
+    not Coating {
+      film: Film { above, index: film, below, angle },
+      layers: listed(layers),
+      repeat,
+    }.is_too_thick(thickest(from, to, steps)),
+    "index × thickness adds up to more than 20,000 nm over the stack's layers"
 
 Options is cli.Cli {
   out as "-o --out FILE",
   film as "--film INDEX",
+  layers as "--layers LIST",
   above as "--above INDEX",
   below as "--below INDEX",
   angle as "--angle DEGREES",
@@ -38,6 +46,10 @@ Options is cli.Cli {
   to as "--to NM",
   size as "--size PIXELS",
   exposure as "--exposure FACTOR"
+}
+
+fn listed(list: LayerList?) -> List<Layer> {
+  if list is some(given) { given.layers } else { [] }
 }
 
 // Nothing is saved or printed until the command line has been found to make sense.
@@ -50,7 +62,11 @@ claim never uses Stdout except [io.write_stdout, cli.read, cli.report]
 
 spec fn is_request_valid() -> Bool {
   any cli.read<Options>(_, _, _, _, _) returned options {
-    options.film >= 1 and options.above >= 1 and options.below >= 1 and options.from <= options.to
+    options.film >= 1
+      and options.above >= 1
+      and options.below >= 1
+      and options.from <= options.to
+      and every layer in listed(options.layers) { layer.index >= 1 }
   }
 }
 
@@ -65,6 +81,7 @@ spec fn are_requested(swatches: [Swatch], options: Options) -> Bool {
       and coating.film.index == options.film
       and coating.film.below == options.below
       and coating.film.angle == options.angle
+      and coating.layers == listed(options.layers)
       and coating.repeat == options.repeat
       and exposure == (options.exposure else default_exposure(coating))
   }
@@ -99,7 +116,7 @@ fn run(options: Options) {
     angle: options.angle,
   }
 
-  coating = Coating { film, repeat: options.repeat }
+  coating = Coating { film, layers: listed(options.layers), repeat: options.repeat }
   sweep = Sweep { from: options.from, to: options.to, steps: options.steps }
   swatches = sweep.swatches(coating, options.exposure else default_exposure(coating))
   io.save_with(options.out.path(), add => chart.write(swatches, options.columns, options.size, add))

@@ -145,6 +145,54 @@ test "a stack is refused just past 20,000 nm, but a single film isn't" with scen
   expect_codes("--film 1.25 --repeat 1 --from 1e6 --to 1e6 --steps 1 --exposure 1", "#2b2b2b")
 }
 
+const dichroic = "--film 2.3 --layers 1.46:1.6x --repeat 8 --below 1.52"
+
+test "dichroic glass reflects a strong colour" with scenarios {
+  with_tool(() => {
+    expected = """
+      thickness_nm  colour
+            60.000  #f7ff91
+            65.000  #fff055
+            70.000  #ffb64e
+
+      """
+    expect run_chart("{dichroic} --from 60 --to 70 --steps 3") == CommandResult { stdout: expected }
+  })
+}
+
+test "fixed and multiple thicknesses mix, at an angle and an exposure" with scenarios {
+  stack = "--film 1.38 --layers 2.1:120,1.7:0.5x --below 1.52 --angle 30 --exposure 4"
+  expect_codes("{stack} --from 50 --to 200 --steps 3", "#69529a #34336b #b6b483")
+}
+
+test "the limit on thickness is for the thickest swatch that's shown" with scenarios {
+  stack = "--film 2.5 --layers 1.5:13000 --from 200"
+  expect_codes("{stack} --steps 1", "#b26d82")
+  expect_refused("{stack} --to 200.001 --steps 2", too_thick)
+}
+
+test "the limit counts multiples and layers of no thickness" with scenarios {
+  expect_refused("--film 1 --layers 2:1000x --to 10", too_thick)
+  expect_refused("--film 2 --layers 1:0 --to 10000.001", too_thick)
+  expect_refused("--film 1e6 --layers 1e6:9e15x --to 9e15", too_thick)
+  expect_codes("--film 1 --layers 1e6:9e15x --steps 1", "#000000")
+}
+
+test "there may be 100 layers in all, and no more" with scenarios {
+  too_many = "--layers and --repeat make more than 100 layers, counting the film"
+  expect_codes("--film 1 --layers 1:1x --repeat 50 --steps 1", "#000000")
+  expect_codes("--film 1 --layers 1:0{",1:0".repeat(98)} --steps 1", "#000000")
+  expect_refused("--film 2.3 --layers 1.46:1x --repeat 51 --to 10 --steps 2", too_many)
+  expect_refused("--film 1 --layers 1:0{",1:0".repeat(99)} --steps 1", too_many)
+}
+
+test "a bad list of layers is refused before anything is written" with scenarios {
+  list = each("1.46:100,0.99:0", "", "1.46", "1.46:-1", "1.46:1.0001x")
+  message = "--layers must be like 1.46:1.6x,2.1:120, with each index from 1 to 1,000,000, "
+    + "and each thickness at least 0 with at most 3 decimal places"
+  expect_refused("--film 2.3 --layers={list} --to 100 --steps 2", message)
+}
+
 test "an index of exactly one, and a range with no length, are accepted" with scenarios {
   with_tool(() => {
     expect run_chart("--film 1 --from 7 --to 7 --steps 1")

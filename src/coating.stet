@@ -12,6 +12,8 @@ pub type Repeat = Int where 1 <= it <= most_layers
 
 pub data Coating { film: Film, layers: List<Layer> = [], repeat: Repeat = 1 }
 
+pub type Light = reflected | transmitted
+
 pub fn Coating.layer_count(self) -> Int { (1 + @layers.size) * @repeat }
 
 pub fn Coating.is_stack(self) -> Bool { @layer_count() > 1 }
@@ -29,8 +31,25 @@ fn Coating.optical_thickness(self, thickness: Thickness) -> F64 {
   total
 }
 
-pub fn Coating.spectrum(self, thickness: Thickness) -> Spectrum {
-  if @is_stack() { @sharp_spectrum(thickness) } else { @film.spectrum(thickness) }
+// Clear layers absorb nothing, and pass as much light one way as the other. So what reaches the
+// viewer from below is all that wouldn't be reflected from above.
+pub fn Coating.spectrum(self, thickness: Thickness, light: Light) -> Spectrum {
+  reflected = if @needs_fine_sampling(thickness, light) {
+    @sharp_spectrum(thickness)
+  } else {
+    @film.spectrum(thickness)
+  }
+
+  match light {
+    :reflected => reflected
+    :transmitted => reflected.complement()
+  }
+}
+
+// A single film's own sampling is quicker, but only fine enough for its reflection. Its lines are
+// bright on a dark ground in transmitted light, where the same error is many more levels.
+fn Coating.needs_fine_sampling(self, thickness: Thickness, light: Light) -> Bool {
+  @is_stack() or (light == :transmitted and not @film.is_too_thick_for_colour(thickness))
 }
 
 // The reflectance, with every fringe followed. The thicker the layers, the longer that takes.

@@ -26,23 +26,45 @@ expect not Coating { film: titania }.is_stack()
 expect Coating { film: titania, repeat: 2 }.is_stack()
 expect Coating { film: titania, layers: [fixed(1, 0)] }.is_stack()
 
-fn Coating.levels(self, thickness: Thickness) -> List<Int> {
-  colour = Colour.of(@spectrum(thickness), 1)
+fn Coating.levels(self, thickness: Thickness, light: Light) -> List<Int> {
+  colour = Colour.of(@spectrum(thickness, light), 1)
   [Int(colour.red), Int(colour.green), Int(colour.blue)]
 }
 
 // Rounding to a byte accounts for half of the one level that this allows.
 fn expect_true_colour(coating: Coating, thickness: Thickness, samples: Int) {
-  expected = model.coating_levels(coating, F64(thickness.units) / 1000, samples)
-  for channel, level in coating.levels(thickness) {
-    expect (F64(level) - expected[channel]).abs() <= 1
+  for light in Light.all {
+    expected = model.coating_levels(coating, F64(thickness.units) / 1000, light, samples)
+    for channel, level in coating.levels(thickness, light) {
+      expect (F64(level) - expected[channel]).abs() <= 1
+    }
   }
 }
 
 test "dichroic glass has its true colour" {
+  set_time_limit(120s)
   film = Film { ..titania, angle: each(0, 45, 80) }
   dichroic = Coating { film, layers: [times(1.46, 1.6)], repeat: each(8, 50) }
-  expect_true_colour(dichroic, each(45, 80), samples: 50)
+  expect_true_colour(dichroic, each(45, 80), samples: 200)
+}
+
+test "so does a single film whose lines are narrow" {
+  film = Film { above: 1, index: each(1.33, 4), below: 1, angle: each(85, 89.7) }
+  expect_true_colour(Coating { film }, each(507.084, 4921.433), samples: 2000)
+}
+
+// Air gaps that light has to tunnel through, so that it only gets through in narrow lines.
+test "so do cavities between prisms, whose lines come in clusters" {
+  set_time_limit(120s)
+  prisms = Film { above: 1.7, index: 1, below: 1.7, angle: 55 }
+  cavities = Coating { film: prisms, layers: [fixed(2, 1100)], repeat: each(2, 3, 8) }
+  expect_true_colour(cavities, each(200, 330), samples: 1000)
+}
+
+test "a thick single film is a flat grey in transmitted light too" {
+  pane = Coating { film: Film { above: 1, index: 1.5, below: 1, angle: 0 } }
+  spectrum = pane.spectrum(each(13_333.334, 3_000_000), :transmitted)
+  expect spectrum.at(each(380, 555, 780)).is_near(0.96 / 1.04, 1e-12)
 }
 
 // A stack of real materials, of up to 12 layers and less than 20,000 nm of index × thickness.
@@ -79,12 +101,27 @@ fn RealCoating.coating(self) -> Coating {
 
 test "any small stack has its true colour" (real: RealCoating) {
   set_time_limit(120s)
-  expect_true_colour(real.coating(), whole(real.thickness), samples: 50)
+  expect_true_colour(real.coating(), whole(real.thickness), samples: 200)
+}
+
+test "the two lights add up to white daylight" (real: RealCoating) {
+  coating = real.coating()
+  reflected = coating.spectrum(whole(real.thickness), :reflected)
+  transmitted = coating.spectrum(whole(real.thickness), :transmitted)
+
+  // A single film's two spectra are sampled in different ways.
+  tolerance = if coating.is_stack() { 0.0 } else { 0.001 }
+  total = List.filled_by(401, at => reflected.at(380 + at) + transmitted.at(380 + at)).sum()
+  expect (total / 401).is_near(1, tolerance)
 }
 
 fn expect_same_colour(one: Coating, thickness: Thickness, other: Coating, others: Thickness) {
-  expected = one.levels(thickness)
-  for channel, level in other.levels(others) { expect (level - expected[channel]).abs() <= 1 }
+  for light in Light.all {
+    expected = one.levels(thickness, light)
+    for channel, level in other.levels(others, light) {
+      expect (level - expected[channel]).abs() <= 1
+    }
+  }
 }
 
 test "spelling out a repeat keeps the colour" (real: RealCoating) {

@@ -68,7 +68,7 @@ pub fn Film.spectrum(self, thickness: Thickness) -> Spectrum {
   Spectrum.of(wavelength => optics.band_reflectance(thickness, wavelength, samples))
 }
 
-fn Film.is_too_thick_for_colour(self, thickness: Thickness) -> Bool {
+pub fn Film.is_too_thick_for_colour(self, thickness: Thickness) -> Bool {
   @normal_squared(@index) > 0 and @path_difference(thickness) > longest_coloured_path
 }
 

@@ -3,7 +3,7 @@ must only panic explicitly
 import cli
 import io
 import ./chart
-import ./coating { Coating, Repeat, most_layers }
+import ./coating { Coating, Light, Repeat, most_layers }
 import ./colour { Exposure }
 import ./film { Angle, Film, Index, Thickness }
 import ./layers { Layer, LayerList }
@@ -11,19 +11,21 @@ import ./swatches { Count, Swatch, Sweep, default_exposure, table_text, thickest
 
 // Saves a chart of a thin film's colour in daylight at each thickness, and prints it as a table.
 data Options {
-  out: cli.File,         // where to save the chart, as a PPM image
-  film: Index,           // the film's refractive index, such as 1.33 for soap or 1.47 for oil
-  layers: LayerList?,    // layers behind it, such as 1.46:1.6x,2.1:120 (INDEX:NM, or x the film's)
-  repeat: Repeat = 1,    // how many times to lay down the film and its layers
-  above: Index = 1,      // the index of the medium that you look from
-  below: Index = 1,      // the index of the medium behind the film
-  angle: Angle = 0,      // the viewing angle, in degrees from straight on
-  from: Thickness = 0,   // the first thickness, in nanometres
+  out: cli.File,  // where to save the chart, as a PPM image
+  film: Index,  // the film's refractive index, such as 1.33 for soap or 1.47 for oil
+  layers: LayerList?,  // layers behind it, such as 1.46:1.6x,2.1:120 (INDEX:NM, or x the film's)
+  repeat: Repeat = 1,  // how many times to lay down the film and its layers
+  above: Index = 1,  // the index of the medium that you look from
+  below: Index = 1,  // the index of the medium behind the film
+  angle: Angle = 0,  // the viewing angle, in degrees from straight on
+  light: Light = :reflected,  // which light to show
+  from: Thickness = 0,  // the first thickness, in nanometres
   to: Thickness = 1180,  // the last thickness, in nanometres
-  steps: Count = 60,     // how many thicknesses to show
-  columns: Count = 10,   // how many swatches go in a row
-  size: Count = 80,      // the side of a swatch, in pixels
-  exposure: Exposure?,   // how many times brighter than life (automatic, or 1 for a stack)
+  steps: Count = 60,  // how many thicknesses to show
+  columns: Count = 10,  // how many swatches go in a row
+  size: Count = 80,  // the side of a swatch, in pixels
+  // how many times brighter than life (1, or automatic for one film's reflection)
+  exposure: Exposure?,
 }
   where from <= to, "--to is less than --from",
     (1 + listed(layers).size) * repeat <= most_layers,
@@ -42,6 +44,7 @@ Options is cli.Cli {
   above as "--above INDEX",
   below as "--below INDEX",
   angle as "--angle DEGREES",
+  light as "--light",
   from as "--from NM",
   to as "--to NM",
   size as "--size PIXELS",
@@ -70,9 +73,9 @@ spec fn is_request_valid() -> Bool {
   }
 }
 
-// The swatches were made once, for the coating, the range and the exposure that were asked for.
+// The swatches were made once, for the coating, light, range and exposure that were asked for.
 spec fn are_requested(swatches: [Swatch], options: Options) -> Bool {
-  any Sweep.swatches(sweep, coating, exposure) returned made {
+  any Sweep.swatches(sweep, coating, light, exposure) returned made {
     made == swatches
       and sweep.from == options.from
       and sweep.to == options.to
@@ -83,7 +86,8 @@ spec fn are_requested(swatches: [Swatch], options: Options) -> Bool {
       and coating.film.angle == options.angle
       and coating.layers == listed(options.layers)
       and coating.repeat == options.repeat
-      and exposure == (options.exposure else default_exposure(coating))
+      and light == options.light
+      and exposure == (options.exposure else default_exposure(coating, light))
   }
 }
 
@@ -118,7 +122,8 @@ fn run(options: Options) {
 
   coating = Coating { film, layers: listed(options.layers), repeat: options.repeat }
   sweep = Sweep { from: options.from, to: options.to, steps: options.steps }
-  swatches = sweep.swatches(coating, options.exposure else default_exposure(coating))
+  exposure = options.exposure else default_exposure(coating, options.light)
+  swatches = sweep.swatches(coating, options.light, exposure)
   io.save_with(options.out.path(), add => chart.write(swatches, options.columns, options.size, add))
   io.write_stdout(table_text(swatches))
 }

@@ -104,6 +104,7 @@ table Refusal  | arguments: Str                   | message: Str {
   no_repeats   | "--film 1.3 --repeat 0"          | "--repeat must be 1 to 100"
   many_repeats | "--film 1.3 --to 1 --repeat 101" | "--repeat must be 1 to 100"
   part_repeat  | "--film 1.3 --repeat 1.5"        | "--repeat has to be an integer"
+  other_light  | "--film 1.3 --light both"        | "--light has to be one of reflected, transmitted"
   edge_on      | "--film 1.3 --angle 90"          | "--angle: has to be at least 0 and less than 90"
 }
 
@@ -158,6 +159,30 @@ test "dichroic glass reflects a strong colour" with scenarios {
       """
     expect run_chart("{dichroic} --from 60 --to 70 --steps 3") == CommandResult { stdout: expected }
   })
+}
+
+test "and passes another" with scenarios {
+  range = "--from 50 --to 80 --steps 4"
+  expect_codes(
+    "{dichroic} --angle 45 --light transmitted {range}",
+    "#f6d100 #c6007f #0055f2 #00def5",
+  )
+}
+
+test "a single film is only brightened in reflected light" with scenarios {
+  expect_codes("--film 1.33 --light transmitted --to 300 --steps 3", "#ffffff #f7fafe #faf6fb")
+  expect_codes("--film 1.33 --light transmitted --exposure 0.2 --steps 1", "#7c7c7c")
+  expect_codes("--film 1.33 --light reflected --from 100 --steps 1", "#f8fff6")
+}
+
+test "where no light gets through, it's black at any exposure" with scenarios {
+  coating = each(
+    "--film 1.33",
+    "--film 2.3 --layers 1.46:1.6x --repeat 3",
+    "--film 1 --below 2 --from 1e5 --to 1e6",
+  )
+  view = "--above 1.5 --angle 60 --light transmitted --exposure 1e300"
+  expect_codes("{coating} {view} --steps 2", "#000000 #000000")
 }
 
 test "fixed and multiple thicknesses mix, at an angle and an exposure" with scenarios {

@@ -1,7 +1,7 @@
 // A slow, plain model of a coating's colour. It shares only the CIE's data with the code.
 import math { pi, tau }
 import ./cie
-import ./coating { Coating }
+import ./coating { Coating, Light }
 import ./film { Film }
 import ./stack { Sheet }
 
@@ -103,7 +103,7 @@ pub fn true_levels(film: Film, thickness: F64, exposure: F64) -> List<F64> {
 }
 
 // The same for a coating at exposure 1. The samples are even, so sharp lines need many of them.
-pub fn coating_levels(coating: Coating, thickness: F64, samples: Int) -> List<F64> {
+pub fn coating_levels(coating: Coating, thickness: F64, light: Light, samples: Int) -> List<F64> {
   var sheets = List<Sheet>()
   for _ in 0..coating.repeat {
     sheets.push(Sheet { index: coating.film.index, thickness })
@@ -117,7 +117,10 @@ pub fn coating_levels(coating: Coating, thickness: F64, samples: Int) -> List<F6
     }
   }
 
-  levels(1, samples, wavelength => stack_fractions(coating.film, sheets, wavelength).reflected)
+  levels(1, samples, wavelength => {
+    fractions = stack_fractions(coating.film, sheets, wavelength)
+    if light == :reflected { fractions.reflected } else { fractions.transmitted }
+  })
 }
 
 fn levels(exposure: F64, samples: Int, fraction_at: fn(F64) -> F64) -> List<F64> {

@@ -1,5 +1,5 @@
 // Chooses the thicknesses to show, and gives each its colour.
-import ./coating { Coating }
+import ./coating { Coating, Light }
 import ./colour { Colour, Exposure }
 import ./film { Film, Nanometres, Thickness }
 
@@ -11,9 +11,9 @@ pub data Sweep { from: Thickness, to: Thickness, steps: Count } where from <= to
 
 pub data Swatch { thickness: Thickness, colour: Colour }
 
-// A stack can reflect nearly everything, so it needs no brightening.
-pub fn default_exposure(coating: Coating) -> Exposure {
-  if coating.is_stack() { 1 } else { natural_exposure(coating.film) }
+// Only a single film's reflection is dim enough to need brightening.
+pub fn default_exposure(coating: Coating, light: Light) -> Exposure {
+  if coating.is_stack() or light == :transmitted { 1 } else { natural_exposure(coating.film) }
 }
 
 // Brightens a film until the most that it can reflect is white. The range of thicknesses plays no
@@ -29,7 +29,7 @@ pub fn thickest(from: Thickness, to: Thickness, steps: Count) -> Thickness {
   if steps == 1 { from } else { to }
 }
 
-pub fn Sweep.swatches(self, coating: Coating, exposure: Exposure) -> List<Swatch> {
+pub fn Sweep.swatches(self, coating: Coating, light: Light, exposure: Exposure) -> List<Swatch> {
   claim result.size == @steps
   claim result[0].thickness == @from
   claim if @steps > 1 { result[@steps - 1].thickness == @to }
@@ -49,12 +49,12 @@ pub fn Sweep.swatches(self, coating: Coating, exposure: Exposure) -> List<Swatch
 
   // Each swatch has the colour of its own thickness.
   claim every swatch in result {
-    swatch.colour == Colour.of(coating.spectrum(swatch.thickness), exposure)
+    swatch.colour == Colour.of(coating.spectrum(swatch.thickness, light), exposure)
   }
 
   List.filled_by(@steps, step => {
     thickness = @thickness_at(step)
-    Swatch { thickness, colour: Colour.of(coating.spectrum(thickness), exposure) }
+    Swatch { thickness, colour: Colour.of(coating.spectrum(thickness, light), exposure) }
   })
 }
 

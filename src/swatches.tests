@@ -4,7 +4,7 @@ import ./model
 const soap = Film { above: 1, index: 1.33, below: 1, angle: 0 }
 
 fn thicknesses(sweep: Sweep) -> List<Thickness> {
-  sweep.swatches(Coating { film: soap }, 1).map(swatch => swatch.thickness)
+  sweep.swatches(Coating { film: soap }, :reflected, 1).map(swatch => swatch.thickness)
 }
 
 test "steps are evenly spaced, and include both ends" {
@@ -28,6 +28,7 @@ test "the longest range with the most steps doesn't overflow" {
 fn natural_colour(film: Film, thickness: Thickness) -> Colour {
   Sweep { from: thickness, to: thickness, steps: 1 }.swatches(
     Coating { film },
+    :reflected,
     natural_exposure(film),
   )[0].colour
 }
@@ -56,7 +57,7 @@ test "a film that matches both media is black" (index: Index, angle: Angle, thic
 
 test "a thick film fades to grey, with no jump and no false colours" {
   sweep = Sweep { from: 10_000, to: 210_000, steps: 400 }
-  for swatch in sweep.swatches(Coating { film: soap }, natural_exposure(soap)) {
+  for swatch in sweep.swatches(Coating { film: soap }, :reflected, natural_exposure(soap)) {
     expect swatch.colour is Colour { red: 188..=190, green: 188..=190, blue: 188..=190 }
   }
 }

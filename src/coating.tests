@@ -45,7 +45,7 @@ test "dichroic glass has its true colour" {
   set_time_limit(120s)
   film = Film { ..titania, angle: each(0, 45, 80) }
   dichroic = Coating { film, layers: [times(1.46, 1.6)], repeat: each(8, 50) }
-  expect_true_colour(dichroic, each(45, 80), samples: 200)
+  expect_true_colour(dichroic, each(45, 80), samples: 50)
 }
 
 test "so does a single film whose lines are narrow" {

@@ -2,7 +2,7 @@
 import ./film { Film, Polarisation, Thickness, to_float, unpolarised }
 import ./layers { Layer }
 import ./sampling
-import ./spectrum { Spectrum }
+import ./spectrum { Spectrum, Wavelength, add_up_to_one }
 import ./stack { Sheet, Stack }
 
 pub const most_layers = 100
@@ -46,6 +46,17 @@ pub fn Coating.spectrum(self, thickness: Thickness, light: Light) -> Spectrum {
   }
 }
 
+// No light is made or lost. A single film with colours is left out, since its two spectra are
+// sampled in different ways.
+pub proof fn lights_add_up(coating: Coating, thickness: Thickness, wavelength: Wavelength) {
+  require coating.is_stack() or coating.film.is_too_thick_for_colour(thickness)
+  claim if coating.spectrum(thickness, :reflected) returns reflected {
+    if coating.spectrum(thickness, :transmitted) returns transmitted {
+      add_up_to_one(reflected.at(wavelength), transmitted.at(wavelength))
+    }
+  }
+}
+
 // A single film's own sampling is quicker, but only fine enough for its reflection. Its lines are
 // bright on a dark ground in transmitted light, where the same error is many more levels.
 fn Coating.needs_fine_sampling(self, thickness: Thickness, light: Light) -> Bool {
@@ -67,6 +78,15 @@ fn polarised_spectrum(film: Film, sheets: [Sheet], polarisation: Polarisation) -
 
 // Every layer, from the viewer's side to the medium below.
 fn Coating.sheets(self, thickness: Thickness) -> List<Sheet> {
+  spec set = 1 + @layers.size
+  claim result.size == set * @repeat
+  claim result[0].index == @film.index and result[0].thickness == to_float(thickness)
+  claim every at, layer in @layers {
+    result[1 + at].index == layer.index and result[1 + at].thickness == layer.thickness(thickness)
+  }
+
+  claim every at in set..result.size { result[at] == result[at - set] }
+
   List.filled_by(@layer_count(), at => {
     place = at % (1 + @layers.size)
     if place == 0 {

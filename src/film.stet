@@ -181,7 +181,11 @@ fn Optics.reflectance(self, thickness: Thickness, wavelength: F64) -> Reflectanc
 pub fn to_float(length: Nanometres) -> F64 { F64(length.units) / 1000 }
 
 // Daylight has equal parts of the two polarisations.
-pub fn unpolarised(s: Reflectance, p: Reflectance) -> Reflectance { (s + p) / 2 }
+pub fn unpolarised(s: Reflectance, p: Reflectance) -> Reflectance {
+  claim never panics
+
+  (s + p) / 2
+}
 
 // This is Snell's law. Written with a sine, it would lose its precision at grazing angles.
 pub fn Film.normal_squared(self, index: Index) -> NormalSquared {
@@ -197,6 +201,7 @@ pub fn Film.normal_squared(self, index: Index) -> NormalSquared {
 // `vacuum_phase` is how far the phase would turn in going straight through as much vacuum.
 pub fn Crossing.of(normal_squared: NormalSquared, vacuum_phase: F64) -> Crossing {
   require 0 <= vacuum_phase <= 1e31
+  claim never panics except [checked_ratio]
 
   if normal_squared == 0 { return Crossing { cos: 1, sin_over_normal: vacuum_phase } }
 
@@ -241,6 +246,8 @@ fn Film.faces(self, polarisation: Polarisation) -> Faces {
 }
 
 pub fn Film.admittance(self, index: Index, polarisation: Polarisation) -> Admittance {
+  claim never panics except [checked_ratio]
+
   normal_squared = @normal_squared(index)
   if normal_squared <= 0 { 0 } else { normal_squared.sqrt() / polarisation.weight(index) }
 }
@@ -259,6 +266,7 @@ fn Faces.reflectance(self, crossing: Crossing) -> Reflectance {
 
 pub fn reflected_share(reflected: F64, transmitted: F64) -> Reflectance {
   require 0 <= reflected, 0 <= transmitted <= 1e14
+  claim never panics
 
   // If too little gets through to measure, it's all reflected. That rules out 0 / 0 and ∞ / ∞.
   total = reflected + transmitted
@@ -273,6 +281,6 @@ pub fn Polarisation.weight(self, index: Index) -> F64 {
 }
 
 // The prover can't follow sin, cos, tanh or cosh, so their ranges are checked as the program runs.
-fn checked_ratio(value: F64) -> Ratio { Ratio.of(value) else panic("not from -1 to 1") }
+pub fn checked_ratio(value: F64) -> Ratio { Ratio.of(value) else panic("not from -1 to 1") }
 
 fn square(x: F64) -> F64 { x * x }

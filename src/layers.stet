@@ -10,6 +10,8 @@ pub type Depth = fixed(Thickness) | times_film(Multiple)
 pub data Layer { index: Index, depth: Depth }
 
 pub fn Layer.thickness(self, film_thickness: Thickness) -> Length {
+  claim never panics
+
   match @depth {
     :fixed(thickness) => to_float(thickness)
     :times_film(multiple) => F64(multiple.units) / 1000 * to_float(film_thickness)

@@ -70,6 +70,7 @@ spec fn is_request_valid() -> Bool {
       and options.below >= 1
       and options.from <= options.to
       and every layer in listed(options.layers) { layer.index >= 1 }
+      and (1 + listed(options.layers).size) * options.repeat <= 100
   }
 }
 

@@ -1,5 +1,6 @@
 // How much light a surface reflects, or lets through, across the visible range. Wavelengths are in
 // nanometres.
+import arrays
 
 pub const shortest_wavelength = 380
 pub const longest_wavelength = 780
@@ -23,7 +24,17 @@ pub fn Spectrum.at(self, wavelength: Wavelength) -> Fraction {
 
 // The rest of the light.
 pub fn Spectrum.complement(self) -> Spectrum {
-  claim every wavelength: Wavelength { @at(wavelength) + result.at(wavelength) == 1 }
+  claim every wavelength: Wavelength { add_up_to_one(@at(wavelength), result.at(wavelength)) }
 
-  Spectrum.of(wavelength => 1 - @at(wavelength))
+  Spectrum { samples: arrays.map(@samples, rest) }
 }
+
+fn rest(fraction: Fraction) -> Fraction {
+  claim never panics
+  claim add_up_to_one(fraction, result)
+
+  1 - fraction
+}
+
+// To within rounding.
+pub spec fn add_up_to_one(one: F64, other: F64) -> Bool { (one + other - 1).abs() <= 1e-15 }

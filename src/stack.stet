@@ -2,7 +2,8 @@
 // nanometres.
 import math { pi, tau }
 import ./film {
-  Admittance, Crossing, Film, Index, Length, NormalSquared, Polarisation, Ratio, reflected_share,
+  Admittance, Crossing, Film, Index, Length, NormalSquared, Polarisation, Ratio, checked_ratio,
+  reflected_share,
 }
 import ./sampling { FineWavelength, Sample }
 
@@ -39,10 +40,13 @@ Complex is vector
 // the other way round for p. A good mirror's would overflow, so both are multiplied by `scale`.
 // `half_turns` is the phase of `first`, with all its turns counted, to the nearest multiple of π.
 data Wave { first: Complex, second: Complex, scale: Ratio = 1, half_turns: F64 = 0 }
+  where first.is_within(2e6), second.is_within(2e6)
 
 // This counts every bounce. It starts from the one wave that leaves through the medium below, and
 // works back to the viewer through each layer's characteristic matrix.
 pub fn Stack.sample(self, wavelength: FineWavelength) -> Sample {
+  claim never panics except [checked_ratio]
+
   var wave = Wave { first: Complex { re: 1 }, second: Complex { re: @below } }
   for layer in reverse @layers { wave = wave.before(layer, wavelength) }
 
@@ -59,32 +63,45 @@ pub fn Stack.sample(self, wavelength: FineWavelength) -> Sample {
 
 // The wave at a layer's near face, given this one at its far face.
 fn Wave.before(self, layer: TiltedSheet, wavelength: FineWavelength) -> Wave {
+  claim never panics except [checked_ratio]
+
   vacuum_phase = tau * layer.thickness / wavelength
   crossing = Crossing.of(layer.normal_squared, vacuum_phase)
   sin_over_admittance = crossing.sin_over_normal * layer.weight
   sin_times_admittance = crossing.sin_over_normal * (layer.normal_squared / layer.weight)
-  first = @first * crossing.cos + @second.times_i() * sin_over_admittance
-  second = @second * crossing.cos + @first.times_i() * sin_times_admittance
+  first = mix(@first, crossing.cos, @second, sin_over_admittance)
+  second = mix(@second, crossing.cos, @first, sin_times_admittance)
 
   // The real part changes sign once in each whole half wave, and at most once in what's left.
   half_waves = (vacuum_phase * max(layer.normal_squared, 0).sqrt() / pi).floor()
   var half_turns = @half_turns + half_waves
   if first.re * sign_after(half_turns) < 0 { half_turns += 1 }
 
-  shrink = 1 / max(1, max(first.largest_part(), second.largest_part()))
-  Wave {
-    first: first * shrink,
-    second: second * shrink,
-    scale: @scale * crossing.scale * shrink,
-    half_turns,
-  }
+  Wave.shrunk(first, second, @scale * crossing.scale, half_turns)
+}
+
+// One row of the characteristic matrix.
+fn mix(own: Complex, cos: Ratio, other: Complex, sin: F64) -> Complex {
+  require own.is_within(2e6), other.is_within(2e6), -1e44 <= sin <= 1e44
+  claim result.is_within(1e51)
+
+  own * cos + Complex { re: -other.im, im: other.re } * sin
+}
+
+fn Wave.shrunk(first: Complex, second: Complex, scale: Ratio, half_turns: F64) -> Wave {
+  require first.is_within(1e51), second.is_within(1e51)
+  claim never panics
+
+  size = max(1, max(first.largest_part(), second.largest_part()))
+  prove 1 <= size <= 1e51 and first.is_within(size) and second.is_within(size)
+  Wave { first: first / size, second: second / size, scale: scale / size, half_turns }
 }
 
 fn sign_after(half_turns: F64) -> F64 {
   if (half_turns / 2).floor() * 2 == half_turns { 1 } else { -1 }
 }
 
-fn Complex.times_i(self) -> Complex { Complex { re: -@im, im: @re } }
+fn Complex.is_within(self, limit: F64) -> Bool { -limit <= @re <= limit and -limit <= @im <= limit }
 
 fn Complex.squared_size(self) -> F64 { @re * @re + @im * @im }
 

@@ -13,6 +13,8 @@ pub data Swatch { thickness: Thickness, colour: Colour }
 
 // Only a single film's reflection is dim enough to need brightening.
 pub fn default_exposure(coating: Coating, light: Light) -> Exposure {
+  claim if coating.layers.size > 0 or coating.repeat > 1 or light == :transmitted { result == 1 }
+
   if coating.is_stack() or light == :transmitted { 1 } else { natural_exposure(coating.film) }
 }
 

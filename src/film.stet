@@ -171,7 +171,8 @@ fn Film.optics(self) -> Optics {
 }
 
 // The fraction of unpolarised light that's reflected, counting every bounce inside the film.
-fn Optics.reflectance(self, thickness: Thickness, wavelength: F64) -> Reflectance {
+// Unless this and `Crossing.of` are inlined, a single film takes over twice as long.
+inline fn Optics.reflectance(self, thickness: Thickness, wavelength: F64) -> Reflectance {
   require 379 <= wavelength <= 781
 
   crossing = Crossing.of(@normal_squared, tau * to_float(thickness) / wavelength)
@@ -199,7 +200,7 @@ pub fn Film.normal_squared(self, index: Index) -> NormalSquared {
 }
 
 // `vacuum_phase` is how far the phase would turn in going straight through as much vacuum.
-pub fn Crossing.of(normal_squared: NormalSquared, vacuum_phase: F64) -> Crossing {
+pub inline fn Crossing.of(normal_squared: NormalSquared, vacuum_phase: F64) -> Crossing {
   require 0 <= vacuum_phase <= 1e31
   claim never panics except [checked_ratio]
 
@@ -265,7 +266,7 @@ fn Faces.reflectance(self, crossing: Crossing) -> Reflectance {
 }
 
 pub fn reflected_share(reflected: F64, transmitted: F64) -> Reflectance {
-  require 0 <= reflected, 0 <= transmitted <= 1e14
+  proved require 0 <= reflected, 0 <= transmitted <= 1e14
   claim never panics
 
   // If too little gets through to measure, it's all reflected. That rules out 0 / 0 and ∞ / ∞.

@@ -6,6 +6,7 @@ import ./film {
   reflected_share,
 }
 import ./sampling { FineWavelength, Sample }
+import ./spectrum { Reflectance }
 
 // A layer whose thickness is known.
 pub data Sheet { index: Index, thickness: Length }
@@ -50,15 +51,23 @@ pub fn Stack.sample(self, wavelength: FineWavelength) -> Sample {
   var wave = Wave { first: Complex { re: 1 }, second: Complex { re: @below } }
   for layer in reverse @layers { wave = wave.before(layer, wavelength) }
 
-  reflected = wave.first * @above - wave.second
-  transmitted = 4 * @above * @below * wave.scale * wave.scale
-
   // The incident wave is always within a quarter turn of `first`.
   incident = (wave.first * @above + wave.second) * sign_after(wave.half_turns)
   Sample {
-    reflectance: reflected_share(reflected.squared_size(), transmitted),
+    reflectance: wave.reflectance(@above, @below),
     phase: wave.half_turns * pi + incident.im.atan2(incident.re),
   }
+}
+
+// For the wave at the viewer's face.
+fn Wave.reflectance(self, above: Admittance, below: Admittance) -> Reflectance {
+  claim never panics
+
+  reflected = (@first * above - @second).squared_size()
+  transmitted = 4 * above * below * @scale * @scale
+  prove 0 <= transmitted <= 1e14
+  prove 0 <= reflected
+  reflected_share(reflected, transmitted)
 }
 
 // The wave at a layer's near face, given this one at its far face.
@@ -67,10 +76,8 @@ fn Wave.before(self, layer: TiltedSheet, wavelength: FineWavelength) -> Wave {
 
   vacuum_phase = tau * layer.thickness / wavelength
   crossing = Crossing.of(layer.normal_squared, vacuum_phase)
-  sin_over_admittance = crossing.sin_over_normal * layer.weight
-  sin_times_admittance = crossing.sin_over_normal * (layer.normal_squared / layer.weight)
-  first = mix(@first, crossing.cos, @second, sin_over_admittance)
-  second = mix(@second, crossing.cos, @first, sin_times_admittance)
+  first = mix(crossing, @first, @second, layer.weight)
+  second = mix(crossing, @second, @first, layer.normal_squared / layer.weight)
 
   // The real part changes sign once in each whole half wave, and at most once in what's left.
   half_waves = (vacuum_phase * max(layer.normal_squared, 0).sqrt() / pi).floor()
@@ -80,12 +87,14 @@ fn Wave.before(self, layer: TiltedSheet, wavelength: FineWavelength) -> Wave {
   Wave.shrunk(first, second, @scale * crossing.scale, half_turns)
 }
 
-// One row of the characteristic matrix.
-fn mix(own: Complex, cos: Ratio, other: Complex, sin: F64) -> Complex {
-  require own.is_within(2e6), other.is_within(2e6), -1e44 <= sin <= 1e44
+// One row of the characteristic matrix. `factor` turns sin δ / (n cos θ) into sin δ over the
+// layer's admittance for the first row, or times it for the second.
+fn mix(crossing: Crossing, own: Complex, other: Complex, factor: F64) -> Complex {
+  require own.is_within(2e6), other.is_within(2e6), -4e12 <= factor <= 4e12
   claim result.is_within(1e51)
 
-  own * cos + Complex { re: -other.im, im: other.re } * sin
+  i_times_other = Complex { re: -other.im, im: other.re }
+  own * crossing.cos + i_times_other * (crossing.sin_over_normal * factor)
 }
 
 fn Wave.shrunk(first: Complex, second: Complex, scale: Ratio, half_turns: F64) -> Wave {

@@ -34,3 +34,11 @@ test "$code" -eq 2
 test ! -s table
 test ! -e refused.ppm
 grep -q 'is below 1' message
+
+# The largest stack: 100 layers and 20,000 nm, at a grazing angle, where its lines are sharpest.
+for light in reflected transmitted; do
+  "$PROGRAM" --film 4 --layers 1:4x --repeat 50 --to 50 --angle 89 --light $light \
+    --out stack.ppm > table
+  test "$(wc -l < table)" -eq 61
+  expect_image stack.ppm 888 536
+done

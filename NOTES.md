@@ -29,9 +29,11 @@
   a grey, in either light. A stack's never are.
 - Past a critical angle, light is totally reflected, or tunnels through a layer if it's thin.
 - A layer's index and thickness are written as for `--film` and `--from`, so `1e2` and `1.5000` are
-  thicknesses. The list has no spaces, and its `x` is in lower case.
+  thicknesses. The list has no spaces, and its `x` is in lower case. A second `--layers` replaces
+  the first.
 - A stack of exactly 20,000 nm is accepted, even where the sum rounds to a hair above that.
 - The automatic exposure doesn't depend on the range, so a thickness keeps its colour across charts.
+- Less than about 1e-16 of the light getting through counts as none, whatever the exposure.
 - A colour that sRGB can't show has each channel clamped.
 - Swatches have a grey outline and are 8 pixels apart. The rest of a short last row is left empty.
 - The image replaces any file of that name. It's saved first, and if that fails no table is printed.

@@ -1,6 +1,5 @@
 // How much light a surface reflects, or lets through, across the visible range. Wavelengths are in
 // nanometres.
-import arrays
 
 pub const shortest_wavelength = 380
 pub const longest_wavelength = 780
@@ -26,7 +25,14 @@ pub fn Spectrum.at(self, wavelength: Wavelength) -> Fraction {
 pub fn Spectrum.complement(self) -> Spectrum {
   claim every wavelength: Wavelength { add_up_to_one(@at(wavelength), result.at(wavelength)) }
 
-  Spectrum { samples: arrays.map(@samples, rest) }
+  var others = self
+  for offset in 0..@samples.size {
+    invariant every done in 0..offset { add_up_to_one(@samples[done], others.samples[done]) }
+
+    others.samples[offset] = rest(@samples[offset])
+  }
+
+  others
 }
 
 fn rest(fraction: Fraction) -> Fraction {

@@ -1,9 +1,9 @@
 # Notes
 
 ## Open questions
-- **Should transmitted light be dimmed or brightened for the two media?** A beam narrows as it enters
-  a denser medium, so the sky looks brighter from under water. That's left out, since the reflected
-  and transmitted fractions have to add up to 1.
+- **Should transmitted light be dimmed or brightened for the two media?** A beam narrows as it
+  enters a denser medium, so the sky looks brighter from under water. That's left out, since the
+  reflected and transmitted fractions have to add up to 1.
 
 ## Rules that must always hold
 1. I get exactly as many swatches as the steps that I asked for.
@@ -13,8 +13,8 @@
 5. An index below one, or a range that ends before it starts, is refused and nothing is written.
 6. No light is made or lost: at every wavelength, the reflected and the transmitted fractions are
    each from 0 to 1, and add up to 1.
-7. A swatch has the colour that the coating really takes in daylight. For a stack at exposure 1, with
-   indexes up to 4, each channel is within one level of it.
+7. A swatch has the colour that the coating really takes in daylight. For a stack at exposure 1,
+   with indexes up to 4, each channel is within one level of it.
 8. The same coating has the same colour however I write it. At exposure 1, spelling out a repeat,
    splitting a layer in two, or adding a layer of no thickness moves no channel by more than one
    level.

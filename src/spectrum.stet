@@ -26,11 +26,7 @@ pub fn Spectrum.complement(self) -> Spectrum {
   claim every wavelength: Wavelength { add_up_to_one(@at(wavelength), result.at(wavelength)) }
 
   var others = self
-  for offset in 0..@samples.size {
-    invariant every done in 0..offset { add_up_to_one(@samples[done], others.samples[done]) }
-
-    others.samples[offset] = rest(@samples[offset])
-  }
+  for offset in 0..@samples.size { others.samples[offset] = rest(@samples[offset]) }
 
   others
 }

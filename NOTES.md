@@ -1,13 +1,12 @@
 # Notes
 
 ## Open questions
-- **Should transmitted light be dimmed or brightened for the two media?** A beam narrows as it
-  enters a denser medium, so the sky looks brighter from under water. That's left out, since the
-  reflected and transmitted fractions have to add up to 1.
+None.
 
 ## Rules that must always hold
-1. I get exactly as many swatches as the steps that I asked for.
-2. They run row by row from the thinnest film to the thickest, and match the table.
+1. I get exactly as many swatches as the steps that I asked for, or the thicknesses that I listed.
+2. They run row by row from the thinnest film to the thickest, and match the table. That goes for a
+   list too, in whatever order I write it.
 3. The image opens: the width and height in its header match its pixels.
 4. Every colour channel is a whole number from 0 to 255.
 5. An index below one, or a range that ends before it starts, is refused and nothing is written.
@@ -19,10 +18,14 @@
    splitting a layer in two, or adding a layer of no thickness moves no channel by more than one
    level.
 9. An index below one in any layer is refused before anything is written.
+10. Each thickness that I list is shown as many times as I list it, and no other is shown.
+11. A listed thickness has exactly the colour that it has in a range, with the same other options.
 
 ## Other rules
 - The light is unpolarised. Reflected light comes from the viewer's side, and transmitted light from
   the medium below. Either way, the angle is measured in the viewer's medium.
+- Transmitted light is the fraction of the power that gets through. It isn't dimmed or brightened
+  for unlike media.
 - A range may have equal ends. It still gets a swatch for each step, and they're all alike.
 - A single step shows the start of the range. Other steps are rounded to 0.001 nm.
 - Past a path difference of 40 µm (a soap film 15 µm thick), a single film's fringes are averaged to
@@ -31,6 +34,9 @@
 - A layer's index and thickness are written as for `--film` and `--from`, so `1e2` and `1.5000` are
   thicknesses. The list has no spaces, and its `x` is in lower case. A second `--layers` replaces
   the first.
+- Each entry of `--at` is written as for `--from` too, and a second `--at` replaces the first.
+- `--at` is refused beside `--from`, `--to` or `--steps`, even one that's given its default value.
+  That refusal names `--at`, and so does that of an empty or malformed list.
 - A stack of exactly 20,000 nm is accepted, even where the sum rounds to a hair above that.
 - The automatic exposure doesn't depend on the range, so a thickness keeps its colour across charts.
 - Less than about 1e-16 of the light getting through counts as none, whatever the exposure.

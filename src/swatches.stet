@@ -9,6 +9,28 @@ pub type Count = Int where 1 <= it <= 1_000_000_000
 // Evenly spaced thicknesses that include both ends. A single step has only the start.
 pub data Sweep { from: Thickness, to: Thickness, steps: Count } where from <= to
 
+// Thicknesses in the order that they're written on the command line, such as 0,100,300,1500.25.
+pub data ThicknessList { thicknesses: List<Thickness> } where Count.of(thicknesses.size) is not none
+
+pub ThicknessList is FromText {
+  misfit = "must be like 0,100,1500.25, "
+    + "with each thickness at least 0 and given to at most 3 decimal places"
+
+  fn read(text: Str) -> ThicknessList? {
+    var thicknesses = List<Thickness>()
+    for item in text.split(',') {
+      thicknesses.push(try Thickness.of(try Nanometres.read(item)))
+    }
+
+    if Count.of(thicknesses.size) is none { return none }
+    ThicknessList { thicknesses }
+  }
+}
+
+pub ThicknessList is Shown {
+  fn text(self) -> Text { @thicknesses.map(thickness => thickness.text()).join(",") }
+}
+
 pub data Swatch { thickness: Thickness, colour: Colour }
 
 // Only a single film's reflection is dim enough to need brightening.

@@ -33,6 +33,10 @@ pub ThicknessList is Shown {
 
 pub data Swatch { thickness: Thickness, colour: Colour }
 
+fn Swatch.of(thickness: Thickness, coating: Coating, light: Light, exposure: Exposure) -> Swatch {
+  Swatch { thickness, colour: Colour.of(coating.spectrum(thickness, light), exposure) }
+}
+
 // Only a single film's reflection is dim enough to need brightening.
 pub fn default_exposure(coating: Coating, light: Light) -> Exposure {
   claim if coating.layers.size > 0 or coating.repeat > 1 or light == :transmitted { result == 1 }
@@ -76,10 +80,7 @@ pub fn Sweep.swatches(self, coating: Coating, light: Light, exposure: Exposure) 
     swatch.colour == Colour.of(coating.spectrum(swatch.thickness, light), exposure)
   }
 
-  List.filled_by(@steps, step => {
-    thickness = @thickness_at(step)
-    Swatch { thickness, colour: Colour.of(coating.spectrum(thickness, light), exposure) }
-  })
+  List.filled_by(@steps, step => Swatch.of(@thickness_at(step), coating, light, exposure))
 }
 
 // Rounds to the nearest thousandth of a nanometre, so the table shows the very thickness that's
@@ -91,6 +92,16 @@ fn Sweep.thickness_at(self, step: Int) -> Thickness {
   intervals = @steps - 1
   offset = (i128(@to.units - @from.units) * step + intervals / 2) / intervals
   Nanometres.units(@from.units + Int(offset))
+}
+
+// A chart always runs from the thinnest film to the thickest, so the list is sorted.
+pub fn ThicknessList.swatches(
+  self,
+  coating: Coating,
+  light: Light,
+  exposure: Exposure,
+) -> List<Swatch> {
+  @thicknesses.sorted().map(thickness => Swatch.of(thickness, coating, light, exposure))
 }
 
 // A heading, and then a line for each swatch.

@@ -41,6 +41,12 @@ test "any list reads back as it's written" (first: Thickness, rest: List<Thickne
   expect ThicknessList.read("{list}") == list
 }
 
+test "a list is shown from thinnest to thickest, with its repeats" {
+  list = ThicknessList { thicknesses: [300, 20, 1000, 0, 300, 20.001, 300] }
+  expect list.swatches(Coating { film: soap }, :reflected, 1).map(swatch => swatch.thickness)
+    == [0, 20, 20.001, 300, 300, 300, 1000]
+}
+
 fn natural_colour(film: Film, thickness: Thickness) -> Colour {
   Sweep { from: thickness, to: thickness, steps: 1 }.swatches(
     Coating { film },

@@ -7,7 +7,9 @@ import ./coating { Coating, Light, Repeat, most_layers }
 import ./colour { Exposure }
 import ./film { Angle, Film, Index, Thickness }
 import ./layers { Layer, LayerList }
-import ./swatches { Count, Swatch, Sweep, default_exposure, table_text, thickest }
+import ./swatches { Count, Selection, Swatch, Sweep, ThicknessList, default_exposure, table_text }
+
+const default_range = Sweep { from: 0, to: 1180, steps: 60 }
 
 // Saves a chart of a thin film's colour in daylight at each thickness, and prints it as a table.
 data Options {
@@ -19,22 +21,26 @@ data Options {
   below: Index = 1,  // the index of the medium behind the film
   angle: Angle = 0,  // the viewing angle, in degrees from straight on
   light: Light = :reflected,  // which light to show
-  from: Thickness = 0,  // the first thickness, in nanometres
-  to: Thickness = 1180,  // the last thickness, in nanometres
-  steps: Count = 60,  // how many thicknesses to show
+  from: Thickness?,  // the first thickness, in nanometres (0.000 by default)
+  to: Thickness?,  // the last thickness, in nanometres (1180.000 by default)
+  steps: Count?,  // how many thicknesses to show (60 by default)
+  // thicknesses in nanometres, such as 0,100,1500.25, in place of --from, --to and --steps
+  at: ThicknessList?,
   columns: Count = 10,  // how many swatches go in a row
-  size: Count = 80,  // the side of a swatch, in pixels
+  size: Count = 80,     // the side of a swatch, in pixels
   // how many times brighter than life (1, or automatic for one film's reflection)
   exposure: Exposure?,
 }
-  where from <= to, "--to is less than --from",
+  where at is none or (from is none and to is none and steps is none),
+    "--at can't be used with --from, --to or --steps",
+    (from else default_range.from) <= (to else default_range.to), "--to is less than --from",
     (1 + listed(layers).size) * repeat <= most_layers,
     "--layers and --repeat make more than 100 layers, counting the film",
     not Coating {
       film: Film { above, index: film, below, angle },
       layers: listed(layers),
       repeat,
-    }.is_too_thick(thickest(from, to, steps)),
+    }.is_too_thick(selected(at, from, to, steps).thickest()),
     "index × thickness adds up to more than 20,000 nm over the stack's layers"
 
 Options is cli.Cli {
@@ -47,12 +53,23 @@ Options is cli.Cli {
   light as "--light",
   from as "--from NM",
   to as "--to NM",
+  at as "--at LIST",
   size as "--size PIXELS",
   exposure as "--exposure FACTOR"
 }
 
 fn listed(list: LayerList?) -> List<Layer> {
   if list is some(given) { given.layers } else { [] }
+}
+
+// The range's defaults are filled in here and not in Options, which has to know what was given.
+fn selected(at: ThicknessList?, from: Thickness?, to: Thickness?, steps: Count?) -> Selection {
+  if at is some(list) { return :list(list) }
+  :range(Sweep {
+    from: from else default_range.from,
+    to: to else default_range.to,
+    steps: steps else default_range.steps,
+  })
 }
 
 // Nothing is saved or printed until the command line has been found to make sense.
@@ -68,19 +85,20 @@ spec fn is_request_valid() -> Bool {
     options.film >= 1
       and options.above >= 1
       and options.below >= 1
-      and options.from <= options.to
+      and (options.from else 0) <= (options.to else 1180)
+      and (options.at is none
+        or (options.from is none and options.to is none and options.steps is none))
       and every layer in listed(options.layers) { layer.index >= 1 }
       and (1 + listed(options.layers).size) * options.repeat <= 100
   }
 }
 
-// The swatches were made once, for the coating, light, range and exposure that were asked for.
+// The swatches were made once, for the coating, light, thicknesses and exposure that were asked
+// for.
 spec fn are_requested(swatches: [Swatch], options: Options) -> Bool {
-  any Sweep.swatches(sweep, coating, light, exposure) returned made {
+  any Selection.swatches(selection, coating, light, exposure) returned made {
     made == swatches
-      and sweep.from == options.from
-      and sweep.to == options.to
-      and sweep.steps == options.steps
+      and is_requested(selection, options)
       and coating.film.above == options.above
       and coating.film.index == options.film
       and coating.film.below == options.below
@@ -92,9 +110,19 @@ spec fn are_requested(swatches: [Swatch], options: Options) -> Bool {
   }
 }
 
+spec fn is_requested(selection: Selection, options: Options) -> Bool {
+  match selection {
+    :list(list) => options.at == list
+    :range(sweep) => options.at is none
+      and sweep.from == (options.from else 0)
+      and sweep.to == (options.to else 1180)
+      and sweep.steps == (options.steps else 60)
+  }
+}
+
 fn run(options: Options) {
   // The image and the table show the same swatches.
-  claim Sweep.swatches.calls.size == 1
+  claim Selection.swatches.calls.size == 1
   claim before chart.write(swatches, columns, size, _) {
     are_requested(swatches, options) and columns == options.columns and size == options.size
   }
@@ -122,9 +150,9 @@ fn run(options: Options) {
   }
 
   coating = Coating { film, layers: listed(options.layers), repeat: options.repeat }
-  sweep = Sweep { from: options.from, to: options.to, steps: options.steps }
+  selection = selected(options.at, options.from, options.to, options.steps)
   exposure = options.exposure else default_exposure(coating, options.light)
-  swatches = sweep.swatches(coating, options.light, exposure)
+  swatches = selection.swatches(coating, options.light, exposure)
   io.save_with(options.out.path(), add => chart.write(swatches, options.columns, options.size, add))
   io.write_stdout(table_text(swatches))
 }

@@ -225,6 +225,96 @@ test "an index of exactly one, and a range with no length, are accepted" with sc
   })
 }
 
+// The request is accepted, and these are the table's thicknesses and colour codes.
+fn expect_rows(arguments: Str, rows: [(Str, Str)]) {
+  var expected = "thickness_nm  colour\n"
+  for (thickness, code) in rows { expected.add("{thickness.pad_start(12)}  {code}\n") }
+  with_tool(() => {
+    expect run_chart(arguments) == CommandResult { stdout: expected }
+  })
+}
+
+test "listed thicknesses are shown thinnest first, however they're written" with scenarios {
+  list = each("0,100,300,1500.25", "1500.25,300,100,0", "3e2,0,1500.2500,100.0")
+  expect_rows("--film 1.33 --at {list}", [
+    ("0.000", "#000000"),
+    ("100.000", "#f8fff6"),
+    ("300.000", "#c4ffaf"),
+    ("1500.250", "#c8bcbc"),
+  ])
+}
+
+test "a list works for a stack in transmitted light" with scenarios {
+  expect_rows("{dichroic} --light transmitted --at 50,57.5,70", [
+    ("50.000", "#fe8300"),
+    ("57.500", "#7f00b8"),
+    ("70.000", "#00c1f6"),
+  ])
+}
+
+test "a thickness that's listed twice is shown twice" with scenarios {
+  list = each("120,120,410", "120,410,120")
+  expect_rows("--film 1.47 --below 1.33 --angle 30 --exposure 8 --columns 2 --at {list}", [
+    ("120.000", "#b7b09a"),
+    ("120.000", "#b7b09a"),
+    ("410.000", "#807db5"),
+  ])
+}
+
+test "the limit on thickness is for the thickest that's listed, wherever it comes" with scenarios {
+  stack = "--film 2.5 --layers 1.5:13000"
+  expect_rows("{stack} --at 200", [("200.000", "#b26d82")])
+  expect_refused("{stack} --at {each("100,200.001", "200.001,100", "0,200.001,100")}", too_thick)
+}
+
+test "a single film may be listed at any thickness" with scenarios {
+  expect_codes("--film 1.25 --exposure 1 --at 9e15,1e6", "#2b2b2b #2b2b2b")
+}
+
+test "a second list replaces the first" with scenarios {
+  expect_rows("--film 2.5 --layers 1.5:13000 --at 100,900 --at 200", [("200.000", "#b26d82")])
+}
+
+test "a bad list of thicknesses is refused before anything is written" with scenarios {
+  list = each("=", " ,", " 100,,300", " 100,200.0001", " 100,", " -1", " 100,-0.001", " 100x")
+  message = "--at must be like 0,100,1500.25, "
+    + "with each thickness at least 0 and given to at most 3 decimal places"
+  expect_refused("--film 1.33 --at{list}", message)
+}
+
+test "a list is refused beside any part of a range, even its default" with scenarios {
+  // The last two would also be refused for ending before they start.
+  range = each("--from 0", "--to 1180", "--steps 60", "--steps 2", "--from 2000", "--from 9 --to 1")
+  arguments = each("--at 100,200 {range}", "{range} --at 100,200")
+  expect_refused("--film 1.33 {arguments}", "--at can't be used with --from, --to or --steps")
+}
+
+test "a range's own list gives the same table and image as the range" with scenarios {
+  options = each("--film 1.33", "--film 1.47 --above 1.1 --angle 30 --exposure 3", dichroic)
+  light = each("reflected", "transmitted")
+  with_tool(() => {
+    request = "{options} --light {light} --columns 3 --size 2"
+    ranged = run_chart("{request} --from 40 --to 140 --steps 4")
+    expect ranged.exit_code == 0
+    expect run_command("{request} --at 106.667,40,140,73.333 --out listed.ppm") == ranged
+    expect read_file_bytes("listed.ppm") == read_file_bytes("chart.ppm")
+  })
+}
+
+test "the help describes --at, and gives the range's defaults" with scenarios {
+  with_tool(() => {
+    help = run_command("--help").stdout.lines()
+    (option, words) = each(
+      ("--at LIST", "in place of --from, --to and --steps"),
+      ("--from NM", "(0.000 by default)"),
+      ("--to NM", "(1180.000 by default)"),
+      ("--steps N", "(60 by default)"),
+    )
+
+    expect help.any(line => line.trim().starts_with(option) and line.contains(words))
+  })
+}
+
 type Few = Int where 1 <= it <= 7
 
 // Finds the swatches as a viewer would, without the code's layout. Each has the outline above its

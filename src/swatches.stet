@@ -31,6 +31,9 @@ pub ThicknessList is Shown {
   fn text(self) -> Text { @thicknesses.map(thickness => thickness.text()).join(",") }
 }
 
+// The thicknesses that a chart shows.
+pub type Selection = range(Sweep) | list(ThicknessList)
+
 pub data Swatch { thickness: Thickness, colour: Colour }
 
 fn Swatch.of(thickness: Thickness, coating: Coating, light: Light, exposure: Exposure) -> Swatch {
@@ -52,9 +55,27 @@ fn natural_exposure(film: Film) -> Exposure {
   1 / max(film.peak_reflectance(), faintest_peak)
 }
 
-// The last thickness that a sweep with these fields shows.
-pub fn thickest(from: Thickness, to: Thickness, steps: Count) -> Thickness {
-  if steps == 1 { from } else { to }
+pub fn Selection.thickest(self) -> Thickness {
+  match self {
+    :range(sweep) => sweep.thickest()
+    :list(list) => list.thicknesses.max() else panic("a list is never empty")
+  }
+}
+
+pub fn Selection.swatches(
+  self,
+  coating: Coating,
+  light: Light,
+  exposure: Exposure,
+) -> List<Swatch> {
+  match self {
+    :range(sweep) => sweep.swatches(coating, light, exposure)
+    :list(list) => list.swatches(coating, light, exposure)
+  }
+}
+
+fn Sweep.thickest(self) -> Thickness {
+  if @steps == 1 { @from } else { @to }
 }
 
 pub fn Sweep.swatches(self, coating: Coating, light: Light, exposure: Exposure) -> List<Swatch> {
@@ -62,7 +83,7 @@ pub fn Sweep.swatches(self, coating: Coating, light: Light, exposure: Exposure) 
   claim result[0].thickness == @from
   claim if @steps > 1 { result[@steps - 1].thickness == @to }
   claim every step in 1..@steps { result[step - 1].thickness <= result[step].thickness }
-  claim result[@steps - 1].thickness == thickest(@from, @to, @steps)
+  claim result[@steps - 1].thickness == @thickest()
 
   // No thickness is repeated, if the range has room for every step.
   claim if @to.units - @from.units >= @steps - 1 {

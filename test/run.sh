@@ -28,6 +28,14 @@ tail -c $((3 * 2408 * 1220)) large.ppm | od -An -v -tx1 -w$((3 * 2408)) | awk '
   }' > drawn
 awk 'NR > 1 { print $2 }' table | cmp - drawn
 
+# The same thicknesses as a list, written backwards, give the same table and image. They're whole
+# numbers so that the list fits in one argument, which Linux limits to 128 KB.
+layout="--columns 200 --size 4"
+"$PROGRAM" --film 1.33 --to 20000 --steps 20001 $layout --out ranged.ppm > ranged
+"$PROGRAM" --film 1.33 --at "$(seq -s , 20000 -1 0)" $layout --out listed.ppm > listed
+cmp ranged listed
+cmp ranged.ppm listed.ppm
+
 code=0
 "$PROGRAM" --film 0.9 --out refused.ppm > table 2> message || code=$?
 test "$code" -eq 2

@@ -64,6 +64,8 @@ fn listed(list: LayerList?) -> List<Layer> {
 
 // The range's defaults are filled in here and not in Options, which has to know what was given.
 fn selected(at: ThicknessList?, from: Thickness?, to: Thickness?, steps: Count?) -> Selection {
+  require (from else default_range.from) <= (to else default_range.to)
+
   if at is some(list) { return :list(list) }
   :range(Sweep {
     from: from else default_range.from,

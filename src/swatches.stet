@@ -56,6 +56,8 @@ fn natural_exposure(film: Film) -> Exposure {
 }
 
 pub fn Selection.thickest(self) -> Thickness {
+  claim never panics
+
   match self {
     :range(sweep) => sweep.thickest()
     :list(list) => list.thicknesses.max() else panic("a list is never empty")
@@ -68,6 +70,15 @@ pub fn Selection.swatches(
   light: Light,
   exposure: Exposure,
 ) -> List<Swatch> {
+  claim match self {
+    :range(sweep) => result == sweep.swatches(coating, light, exposure)
+    :list(list) => result == list.swatches(coating, light, exposure)
+  }
+
+  // A stack's limit is tested at `thickest`, which is shown, and is as thick as any that's shown.
+  claim result[result.size - 1].thickness == @thickest()
+  claim every swatch in result { swatch.thickness <= @thickest() }
+
   match self {
     :range(sweep) => sweep.swatches(coating, light, exposure)
     :list(list) => list.swatches(coating, light, exposure)
@@ -122,7 +133,36 @@ pub fn ThicknessList.swatches(
   light: Light,
   exposure: Exposure,
 ) -> List<Swatch> {
+  claim result.size == @thicknesses.size
+  claim every at in 1..result.size { result[at - 1].thickness <= result[at].thickness }
+
+  // Each thickness is shown as many times as it's listed, so one that isn't listed isn't shown.
+  claim every thickness: Thickness {
+    result.count(swatch => swatch.thickness == thickness)
+      == @thicknesses.count(listed => listed == thickness)
+  }
+
+  // Each swatch has the colour of its own thickness.
+  claim every swatch in result {
+    swatch.colour == Colour.of(coating.spectrum(swatch.thickness, light), exposure)
+  }
+
   @thicknesses.sorted().map(thickness => Swatch.of(thickness, coating, light, exposure))
+}
+
+// A thickness has the same colour in any list as in any range.
+pub proof fn lists_match_ranges(
+  list: ThicknessList,
+  sweep: Sweep,
+  coating: Coating,
+  light: Light,
+  exposure: Exposure,
+) {
+  claim every listed in list.swatches(coating, light, exposure) {
+    every ranged in sweep.swatches(coating, light, exposure) {
+      if listed.thickness == ranged.thickness { listed.colour == ranged.colour }
+    }
+  }
 }
 
 // A heading, and then a line for each swatch.

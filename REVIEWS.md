@@ -45,3 +45,44 @@ No bug was found. Three things are left for the owner to decide, below.
 3. **Should a chart's size still have no limit?** This was settled before, and is listed only
    because it can hurt. `--film 1.33 --size 80000` asks for over a terabyte. Stopped after 5 seconds,
    it left a hidden file of 1.3 GB, as README.md warns.
+
+## 2027-01-07, at f05ba14
+
+One small bug was found, in saving. No wrong colour was found. The three questions above are still
+open.
+
+**Bug: an interrupted run's hidden file is never removed, if another run was saving at the time.**
+
+- Input, in an empty folder, with `main` as the built program:
+
+      for i in 1 2; do timeout 1 main --film 1.33 --size 3000 --out c.ppm & done; wait
+      main --film 1.33 --out c.ppm > /dev/null
+      ls -lA
+
+- Right answer: only c.ppm is left. README.md says of the hidden, unfinished file, "The next run
+  with the same `--out` removes it", with no exception.
+- What it did: `.c.ppm.2898c49af8d5155b-2.saving~`, of 150 MB, was still there after ten more runs,
+  each of which exited with 0 and gave no warning. Three interrupted runs leave two such files.
+  One interruption is enough: start a second run while the first is saving, stop the second with
+  Ctrl-C, and let the first finish. That left a file in three tries out of three.
+- The harm is only hidden disk space. The chart itself was whole, and the file of a run that was
+  interrupted alone was always removed.
+
+**Tried, with nothing found**
+- A search that kept changing a coating to make its error larger, against slow/true_levels.c at
+  exposure 1: about 48,000 single films and 20,000 stacks of up to 24 layers. All were within one
+  level.
+- The same search for a slow stack, over 5,800 coatings of up to 100 layers. The slowest took 0.23 s
+  for both lights. A million steps took 7 s and 34 MB, which is within what README.md says.
+- The automatic exposure, against a peak that was worked out separately, on 6,358 films. They
+  included faint ones, anti-reflection coatings, Brewster's angle, and paths up to ten times that of
+  the fade to grey. The worst error was 0.59 of a level.
+- 600 ranges, up to the largest thickness that can be written, against exact fractions. Each image
+  matched one that was drawn separately, byte for byte, with its outlines and background.
+- 400 stacks of exactly 20,000 nm, which mixed fixed layers and multiples. Each was accepted, and
+  was refused with 0.001 nm more in its last layer.
+- About 170 odd command lines: infinities, NaN, -0, and huge, tiny or oddly written numbers for the
+  indexes, angle, exposure and counts, as well as repeated, joined and shortened options.
+- SIGINT, SIGTERM and SIGHUP while computing and saving, and the first two while printing; a slow
+  reader; a closed standard output; a hard link; a file's mode; and names of 255 bytes or not in
+  UTF-8.

@@ -185,6 +185,18 @@ test "where no light gets through, it's black at any exposure" with scenarios {
   expect_codes("{coating} {view} --steps 2", "#000000 #000000")
 }
 
+const too_bright = "--exposure can't be above 10,000 in transmitted light"
+const two_gaps = "--film 1 --layers 1.5:1000,1:1x --above 1.5 --below 1.5 --angle 60"
+
+test "transmitted light that's too dim to work out is refused, and not brightened" with scenarios {
+  request = each(
+    "{two_gaps} --at 1500 --exposure 6e10",
+    "--film 1.99 --angle 89.99999995791 --at 2193 --exposure 1e6",
+  )
+
+  expect_refused("{request} --light transmitted", too_bright)
+}
+
 test "fixed and multiple thicknesses mix, at an angle and an exposure" with scenarios {
   stack = "--film 1.38 --layers 2.1:120,1.7:0.5x --below 1.52 --angle 30 --exposure 4"
   expect_codes("{stack} --from 50 --to 200 --steps 3", "#69529a #34336b #b6b483")

@@ -78,6 +78,9 @@ fn selected(at: ThicknessList?, from: Thickness?, to: Thickness?, steps: Count?)
 claim before io.save_with(_, _, _) { is_request_valid() }
 claim before io.write_stdout(_) { is_request_valid() }
 
+// Wherever the exposure comes from, transmitted light is never brightened more than 10,000 times.
+claim before Selection.swatches(_, _, light, exposure) { light == :reflected or exposure <= 10_000 }
+
 // There's no other way to save or print, apart from --help.
 claim never uses files except [io.save_with]
 claim never uses Stdout except [io.write_stdout, cli.read, cli.report]
@@ -92,6 +95,7 @@ spec fn is_request_valid() -> Bool {
         or (options.from is none and options.to is none and options.steps is none))
       and every layer in listed(options.layers) { layer.index >= 1 }
       and (1 + listed(options.layers).size) * options.repeat <= 100
+      and (options.light == :reflected or (options.exposure else 1) <= 10_000)
   }
 }
 

@@ -4,6 +4,7 @@ import codec
 import server/scenarios {
   CommandResult, check_all_or_nothing, read_file, read_file_bytes, run_command,
 }
+import ./model
 
 fn with_tool(scene: fn()) {
   scenarios.run(main, autostart: false, files: [("chart.ppm", "an earlier chart")], scene)
@@ -195,6 +196,54 @@ test "transmitted light that's too dim to work out is refused, and not brightene
   )
 
   expect_refused("{request} --light transmitted", too_bright)
+}
+
+// The one swatch is within a level of its true colour, unless the exposure is refused.
+fn expect_true_or_refused(arguments: Str, true_levels: fn() -> List<F64>) {
+  with_tool(() => {
+    outcome = run_chart("{arguments} --light transmitted --size 1")
+    if outcome.exit_code == 2 and outcome.stderr.contains(too_bright) { return }
+
+    expect outcome.exit_code == 0
+    shown = codec.from_hex(outcome.stdout.trim().last_bytes(6)) else panic("no colour code")
+    for channel, level in true_levels() { expect (F64(shown[channel]) - level).abs() <= 1 }
+  })
+}
+
+type Decades = Int where 0 <= it <= 18
+type ExtraNanometres = Int where 0 <= it <= 300
+
+// Each 130 nm of this gap lets through about a tenth as much, so the swatch stays in sight.
+test "light that tunnels is never brightened to a false colour" (
+  decades: Decades,
+  extra: ExtraNanometres,
+) with scenarios {
+  gap = Coating { film: Film { above: 1.5, index: 1, below: 1.5, angle: 60 } }
+  thickness = 130 * decades + 100 + extra
+  expect_true_or_refused(
+    "--film 1 --above 1.5 --below 1.5 --angle 60 --at {thickness} --exposure 1e{decades}",
+    () => model.coating_levels(gap, F64(thickness), :transmitted, 2, exposure: 10.0.powi(decades)),
+  )
+}
+
+type FewDecades = Int where 0 <= it <= 9
+type Hundredths = Int where 130 <= it <= 200
+type WholeNanometres = Int where 500 <= it <= 2500
+
+// Ten times nearer to edge-on, a film's lines are a tenth as wide, so ten times the exposure gives
+// the same colour. That lets the model stay where its samples can follow them.
+test "nor is light that only gets through in narrow lines" (
+  decades: FewDecades,
+  index: Hundredths,
+  thickness: WholeNanometres,
+) with scenarios {
+  set_time_limit(120s)
+  film = Film { above: 1, index: F64(index) / 100, below: 1, angle: 89.99 }
+  angle = 90 - 0.01 / 10.0.powi(decades)
+  expect_true_or_refused(
+    "--film {film.index} --angle {angle} --at {thickness} --exposure 1e{decades + 2}",
+    () => model.coating_levels(Coating { film }, F64(thickness), :transmitted, 1000, exposure: 100),
+  )
 }
 
 test "fixed and multiple thicknesses mix, at an angle and an exposure" with scenarios {

@@ -102,8 +102,14 @@ pub fn true_levels(film: Film, thickness: F64, exposure: F64) -> List<F64> {
   levels(exposure, 100, wavelength => airy_reflectance(film, thickness, wavelength))
 }
 
-// The same for a coating at exposure 1. The samples are even, so sharp lines need many of them.
-pub fn coating_levels(coating: Coating, thickness: F64, light: Light, samples: Int) -> List<F64> {
+// The same for a coating. The samples are even, so sharp lines need many of them.
+pub fn coating_levels(
+  coating: Coating,
+  thickness: F64,
+  light: Light,
+  samples: Int,
+  exposure: F64 = 1,
+) -> List<F64> {
   var sheets = List<Sheet>()
   for _ in 0..coating.repeat {
     sheets.push(Sheet { index: coating.film.index, thickness })
@@ -117,7 +123,7 @@ pub fn coating_levels(coating: Coating, thickness: F64, light: Light, samples: I
     }
   }
 
-  levels(1, samples, wavelength => {
+  levels(exposure, samples, wavelength => {
     fractions = stack_fractions(coating.film, sheets, wavelength)
     if light == :reflected { fractions.reflected } else { fractions.transmitted }
   })

@@ -20,6 +20,7 @@ None.
 9. An index below one in any layer is refused before anything is written.
 10. Each thickness that I list is shown as many times as I list it, and no other is shown.
 11. A listed thickness has exactly the colour that it has in a range, with the same other options.
+12. Transmitted light with an exposure above 10,000 is refused before anything is written.
 
 ## Other rules
 - The light is unpolarised. Reflected light comes from the viewer's side, and transmitted light from
@@ -39,7 +40,7 @@ None.
   That refusal names `--at`, and so does that of an empty or malformed list.
 - A stack of exactly 20,000 nm is accepted, even where the sum rounds to a hair above that.
 - The automatic exposure doesn't depend on the range, so a thickness keeps its colour across charts.
-- Less than about 1e-16 of the light getting through counts as none, whatever the exposure.
+- Where no light gets through, the swatch is black at every exposure that's accepted.
 - A colour that sRGB can't show has each channel clamped.
 - Swatches have a grey outline and are 8 pixels apart. The rest of a short last row is left empty.
 - The image replaces any file of that name. It's saved first, and if that fails no table is printed.

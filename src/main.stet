@@ -11,6 +11,10 @@ import ./swatches { Count, Selection, Swatch, Sweep, ThicknessList, default_expo
 
 const default_range = Sweep { from: 0, to: 1180, steps: 60 }
 
+// An exposure multiplies the error along with the light. Transmitted light is worked out as what
+// isn't reflected, so when it's very dim, the error can be most of it.
+const most_transmitted_exposure: Exposure = 10_000
+
 // Saves a chart of a thin film's colour in daylight at each thickness, and prints it as a table.
 data Options {
   out: cli.File,  // where to save the chart, as a PPM image
@@ -28,7 +32,8 @@ data Options {
   at: ThicknessList?,
   columns: Count = 10,  // how many swatches go in a row
   size: Count = 80,     // the side of a swatch, in pixels
-  // how many times brighter than life (1, or automatic for one film's reflection)
+  // how many times brighter than life, at most 10,000 in transmitted light (1, or automatic for one
+  // film's reflection)
   exposure: Exposure?,
 }
   where at is none or (from is none and to is none and steps is none),
@@ -41,7 +46,9 @@ data Options {
       layers: listed(layers),
       repeat,
     }.is_too_thick(selected(at, from, to, steps).thickest()),
-    "index × thickness adds up to more than 20,000 nm over the stack's layers"
+    "index × thickness adds up to more than 20,000 nm over the stack's layers",
+    light == :reflected or (exposure else 1) <= most_transmitted_exposure,
+    "--exposure can't be above 10,000 in transmitted light"
 
 Options is cli.Cli {
   out as "-o --out FILE",

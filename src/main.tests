@@ -176,13 +176,13 @@ test "a single film is only brightened in reflected light" with scenarios {
   expect_codes("--film 1.33 --light reflected --from 100 --steps 1", "#f8fff6")
 }
 
-test "where no light gets through, it's black at any exposure" with scenarios {
+test "where no light gets through, it's black at any exposure that's accepted" with scenarios {
   coating = each(
     "--film 1.33",
     "--film 2.3 --layers 1.46:1.6x --repeat 3",
     "--film 1 --below 2 --from 1e5 --to 1e6",
   )
-  view = "--above 1.5 --angle 60 --light transmitted --exposure 1e300"
+  view = "--above 1.5 --angle 60 --light transmitted --exposure {each("1e-300", "1", "10000")}"
   expect_codes("{coating} {view} --steps 2", "#000000 #000000")
 }
 
@@ -196,6 +196,27 @@ test "transmitted light that's too dim to work out is refused, and not brightene
   )
 
   expect_refused("{request} --light transmitted", too_bright)
+}
+
+test "transmitted light may be brightened 10,000 times" with scenarios {
+  request = "{two_gaps} --light transmitted --at 600,650,750 --exposure {each("10000", "1e4")}"
+  expect_codes(request, "#ff9a00 #b56500 #502800")
+  expect_codes("--film 1.33 --light transmitted --exposure 10000 --steps 1", "#ffffff")
+}
+
+test "but no more, for a film or a stack, and a range or a list" with scenarios {
+  coating = each("--film 1.33", dichroic)
+  thicknesses = each("--to 300 --steps 2", "--at 100,200")
+  exposure = each("10000.001", "10000.000000000002", "1e300")
+  expect_refused("{coating} --exposure {exposure} --light transmitted {thicknesses}", too_bright)
+}
+
+test "reflected light may be brightened any number of times" with scenarios {
+  expect_codes("--film 1.0001 --exposure 5e7 --from 100 --to 300 --steps 2", "#9eadba #003fa8")
+  expect_codes("--film 1.33 --exposure 1e300 --at 0,100", "#000000 #ffffff")
+
+  faint = "--film 1.5001 --layers 1.5:1x --repeat 2 --above 1.5 --below 1.5"
+  expect_codes("{faint} --light reflected --exposure 1e7 --at 200,300", "#100c3d #7d4200")
 }
 
 // The one swatch is within a level of its true colour, unless the exposure is refused.
@@ -362,7 +383,7 @@ test "a range's own list gives the same table and image as the range" with scena
   })
 }
 
-test "the help describes --at, and gives the range's defaults" with scenarios {
+test "the help gives --at, the range's defaults and the limit on --exposure" with scenarios {
   with_tool(() => {
     help = run_command("--help").stdout.lines()
     (option, words) = each(
@@ -370,6 +391,7 @@ test "the help describes --at, and gives the range's defaults" with scenarios {
       ("--from NM", "(0.000 by default)"),
       ("--to NM", "(1180.000 by default)"),
       ("--steps N", "(60 by default)"),
+      ("--exposure FACTOR", "at most 10,000 in transmitted light"),
     )
 
     expect help.any(line => line.trim().starts_with(option) and line.contains(words))

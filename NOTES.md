@@ -1,7 +1,13 @@
 # Notes
 
 ## Open questions
-None.
+1. May a few reflected colours change, so that rule 6 holds for every single film? A film that's
+   almost a mirror can need about two levels in place of one, at the thicknesses that give it a line
+   much narrower than a nanometre. That was found from about 89.85° for indexes up to 4, within
+   0.00001° of a critical angle, and at other angles for far higher indexes. At exposure 1,
+   `--film 2.4 --angle 89.99 --at 138.651` passes #140000, which is right, and reflects #fcffff,
+   which should be #feffff. Finer sampling would mend it. But a single film's colours and speed
+   were to stay as they are, so they have.
 
 ## Rules that must always hold
 1. I get exactly as many swatches as the steps that I asked for, or the thicknesses that I listed.
@@ -10,8 +16,11 @@ None.
 3. The image opens: the width and height in its header match its pixels.
 4. Every colour channel is a whole number from 0 to 255.
 5. An index below one, or a range that ends before it starts, is refused and nothing is written.
-6. No light is made or lost: at every wavelength, the reflected and the transmitted fractions are
-   each from 0 to 1, and add up to 1.
+6. No light is made or lost. At every wavelength, the reflected and the transmitted fractions are
+   each from 0 to 1. For a stack, or a film that has faded to grey, they add up to 1 at every
+   wavelength. For any other single film, the two colours at exposure 1 add up to white as linear
+   light, allowing one level in each channel of each. A channel that's clamped in either is left
+   out. (See open question 1.)
 7. A swatch has the colour that the coating really takes in daylight. For a stack at exposure 1,
    with indexes up to 4, each channel is within one level of it.
 8. The same coating has the same colour however I write it. At exposure 1, spelling out a repeat,

@@ -115,6 +115,60 @@ test "the two lights add up to white daylight" (real: RealCoating) {
   expect (total / 401).is_near(1, tolerance)
 }
 
+// The two colours add up to white as linear light, if each channel of each may be this many levels
+// out. Clamping takes from one as much as it adds to the other, so no channel has to be left out.
+fn Coating.adds_up_to_white(self, thickness: Thickness, allowed: Int = 1) -> Bool {
+  reflected = @levels(thickness, :reflected)
+  transmitted = @levels(thickness, :transmitted)
+  [0, 1, 2].all(channel => {
+    pair = [reflected[channel], transmitted[channel]]
+    least = pair.sum(level => model.linear_light(level - allowed))
+    most = pair.sum(level => model.linear_light(level + allowed))
+    least <= 1 <= most
+  })
+}
+
+type Thousandths = Int where 0 <= it <= 1000
+
+// That much of the greatest thickness that hasn't faded to grey, which is a path difference of
+// 40 µm. Past its critical angle a film never fades, so it's taken to 2 µm.
+fn toward_fade(film: Film, share: Thousandths) -> Thickness {
+  normal_squared = film.index.powi(2) - (film.above * film.angle.to_radians().sin()).powi(2)
+  thickest = if normal_squared > 0 { 19_999.999999 / normal_squared.sqrt() } else { 2000 }
+  Nanometres.units((thickest * F64(share)).floor().to_int() else panic("too thick"))
+}
+
+test "a single film's two colours add up to white, right up to the fade" {
+  film = each(
+    Film { above: 1, index: 2.3, below: 1, angle: 0 },
+    Film { above: 1, index: 1.33, below: 1, angle: 85 },
+    Film { above: 1, index: 1.47, below: 1.33, angle: 30 },
+    Film { above: 1, index: 4, below: 1, angle: 89 },
+    Film { above: 1.5, index: 1, below: 1.5, angle: 41.7 },
+  )
+
+  last = toward_fade(film, 1000)
+  expect not film.is_too_thick_for_colour(last) and film.is_too_thick_for_colour(last + 0.002)
+  for share in 0..=1000 by 5 {
+    expect Coating { film }.adds_up_to_white(toward_fade(film, share))
+  }
+}
+
+test "so do those of any film of real materials" (real: RealCoating, share: Thousandths) {
+  film = real.coating().film
+  expect Coating { film }.adds_up_to_white(toward_fade(film, share))
+  expect Coating { film }.adds_up_to_white(toward_fade(film, 1000 - share))
+}
+
+// These miss the rule: a line far narrower than a nanometre falls on one of the reflection's
+// samples. Mending that would change their colours, so it's an open question in NOTES.md.
+test "a film that's almost a mirror can miss white, but by less than three levels" {
+  (index, angle, thickness): (Index, F64, Thickness) = each((2.4, 89.99, 138.651), (4, 89.9, 58.74))
+  coating = Coating { film: Film { above: 1, index, below: 1, angle } }
+  expect not coating.adds_up_to_white(thickness)
+  expect coating.adds_up_to_white(thickness, allowed: 3)
+}
+
 fn expect_same_colour(one: Coating, thickness: Thickness, other: Coating, others: Thickness) {
   for light in Light.all {
     expected = one.levels(thickness, light)

@@ -176,6 +176,11 @@ test "a single film is only brightened in reflected light" with scenarios {
   expect_codes("--film 1.33 --light reflected --from 100 --steps 1", "#f8fff6")
 }
 
+test "a single film's two colours are complementary" with scenarios {
+  expect_codes("--film 2.3 --at 700 --exposure 1", "#9b8989")
+  expect_codes("--film 2.3 --at 700 --exposure 1 --light transmitted", "#d6e1e1")
+}
+
 test "where no light gets through, it's black at any exposure that's accepted" with scenarios {
   coating = each(
     "--film 1.33",

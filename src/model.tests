@@ -154,6 +154,12 @@ fn levels(exposure: F64, samples: Int, fraction_at: fn(F64) -> F64) -> List<F64>
   linear.map(channel => 255 * srgb_curve((channel / white * exposure).clamp(0, 1)))
 }
 
+// The linear light that a level stands for. One that's past either end counts as that end.
+pub fn linear_light(level: Int) -> F64 {
+  encoded = F64(level.clamp(0, 255)) / 255
+  if encoded <= 0.04045 { encoded / 12.92 } else { ((encoded + 0.055) / 1.055).pow(2.4) }
+}
+
 fn srgb_curve(linear: F64) -> F64 {
   if linear <= 0.0031308 { 12.92 * linear } else { 1.055 * linear.pow(1 / 2.4) - 0.055 }
 }

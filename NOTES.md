@@ -30,6 +30,8 @@
 10. Each thickness that I list is shown as many times as I list it, and no other is shown.
 11. A listed thickness has exactly the colour that it has in a range, with the same other options.
 12. Transmitted light with an exposure above 10,000 is refused before anything is written.
+13. The program changes no file but the chart and its own unfinished copies of it, and never spoils
+    another run's save. It may not list the chart's folder, even to free disk space.
 
 ## Other rules
 - The light is unpolarised. Reflected light comes from the viewer's side, and transmitted light from

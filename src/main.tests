@@ -2,7 +2,7 @@
 // separate program, from Airy's formula.
 import codec
 import server/scenarios {
-  CommandResult, check_all_or_nothing, read_file, read_file_bytes, run_command,
+  CommandResult, check_all_or_nothing, check_concurrent, read_file, read_file_bytes, run_command,
 }
 import ./model
 
@@ -468,4 +468,9 @@ test "an image that can't be saved is an error, with no table" with scenarios {
 
 test "whatever fails, the image is the old one or the new one" with scenarios {
   with_tool(() => check_all_or_nothing("--film 1.33 --steps 2 --size 2 --out chart.ppm"))
+}
+
+test "two runs that save the same chart at once don't spoil each other" with scenarios {
+  chart = "--steps 2 --size 2 --out chart.ppm"
+  with_tool(() => check_concurrent("--film 1.33 {chart}", "--film 2.4 {chart}"))
 }

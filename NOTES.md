@@ -8,6 +8,9 @@
    `--film 2.4 --angle 89.99 --at 138.651` passes #140000, which is right, and reflects #fcffff,
    which should be #feffff. Finer sampling would mend it. But a single film's colours and speed
    were to stay as they are, so they have.
+2. Is a few levels close enough for transmitted light at the largest exposures? At 10,000, most
+   coatings are within one level, but not all. The filter that slow/accuracy.py makes from seed 233
+   shows #5c00d0, and should be #5900ca. It's accepted, as the limit says.
 
 ## Rules that must always hold
 1. I get exactly as many swatches as the steps that I asked for, or the thicknesses that I listed.

@@ -47,7 +47,8 @@ pub fn Coating.spectrum(self, thickness: Thickness, light: Light) -> Spectrum {
 }
 
 // No light is made or lost. A single film with colours is left out, since its two spectra are
-// sampled in different ways. Its rule is that its two colours add up to white, which is tested.
+// sampled in different ways. Its two colours add up to white within the limit in NOTES.md, which is
+// only tested.
 pub proof fn lights_add_up(coating: Coating, thickness: Thickness, wavelength: Wavelength) {
   require coating.is_stack() or coating.film.is_too_thick_for_colour(thickness)
   claim if coating.spectrum(thickness, :reflected) returns reflected {

@@ -160,13 +160,20 @@ test "so do those of any film of real materials" (real: RealCoating, share: Thou
   expect Coating { film }.adds_up_to_white(toward_fade(film, 1000 - share))
 }
 
-// These miss the rule: a line far narrower than a nanometre falls on one of the reflection's
-// samples. Mending that would change their colours, so it's an open question in NOTES.md.
+// This bounds the limit that NOTES.md allows. In these films, a line far narrower than a nanometre
+// falls on one of the reflection's samples.
 test "a film that's almost a mirror can miss white, but by less than three levels" {
   (index, angle, thickness): (Index, F64, Thickness) = each((2.4, 89.99, 138.651), (4, 89.9, 58.74))
   coating = Coating { film: Film { above: 1, index, below: 1, angle } }
   expect not coating.adds_up_to_white(thickness)
   expect coating.adds_up_to_white(thickness, allowed: 3)
+}
+
+test "a film that's almost a mirror can move two levels when it's made a stack" {
+  mirror = Coating { film: Film { above: 1, index: 2.4, below: 1, angle: 89.99 } }
+  stack = Coating { ..mirror, layers: [fixed(1, 0)] }
+  expect mirror.levels(138.651, :reflected) == [0xfc, 0xff, 0xff]
+  expect stack.levels(138.651, :reflected) == [0xfe, 0xff, 0xff]
 }
 
 fn expect_same_colour(one: Coating, thickness: Thickness, other: Coating, others: Thickness) {

@@ -86,7 +86,8 @@ fn Film.samples_per_nanometre(self, thickness: Thickness) -> Samples {
   if @normal_squared(@index) <= 0 or @normal_squared(@below) <= 0 { return 1 }  // No fringes.
 
   // The s polarisation has the narrowest lines. The two lengths were found by trial, to keep a
-  // colour within one level of a finely sampled model's.
+  // colour within one level of a finely sampled model's. A film that's almost a mirror can still be
+  // about two levels out, which NOTES.md allows.
   path_per_sample =
     max(60_000 * (1 - @polarised_average(:s)), longest_coloured_path / F64(most_samples))
   (@path_difference(thickness) / path_per_sample).ceil().to_int_clamped(1, most_samples)

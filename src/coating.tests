@@ -1,6 +1,8 @@
+import ./channels { expect_within_one_level, levels_of }
 import ./colour { Colour }
 import ./film { Index, Nanometres }
 import ./layers { Multiple }
+import ./materials { IndexHundredths, RealFilm, index_of, whole }
 import ./model
 
 const titania = Film { above: 1, index: 2.3, below: 1.52, angle: 0 }
@@ -26,18 +28,14 @@ expect not Coating { film: titania }.is_stack()
 expect Coating { film: titania, repeat: 2 }.is_stack()
 expect Coating { film: titania, layers: [fixed(1, 0)] }.is_stack()
 
-fn Coating.levels(self, thickness: Thickness, light: Light) -> List<Int> {
-  colour = Colour.of(@spectrum(thickness, light), 1)
-  [Int(colour.red), Int(colour.green), Int(colour.blue)]
+fn Coating.colour(self, thickness: Thickness, light: Light) -> Colour {
+  Colour.of(@spectrum(thickness, light), 1)
 }
 
-// Rounding to a byte accounts for half of the one level that this allows.
-fn expect_true_colour(coating: Coating, thickness: Thickness, samples: Int) {
+fn expect_true_in_both_lights(coating: Coating, thickness: Thickness, samples: Int) {
   for light in Light.all {
     expected = model.coating_levels(coating, F64(thickness.units) / 1000, light, samples)
-    for channel, level in coating.levels(thickness, light) {
-      expect (F64(level) - expected[channel]).abs() <= 1
-    }
+    expect_within_one_level(coating.colour(thickness, light), expected)
   }
 }
 
@@ -45,12 +43,12 @@ test "dichroic glass has its true colour" {
   set_time_limit(120s)
   film = Film { ..titania, angle: each(0, 45, 80) }
   dichroic = Coating { film, layers: [times(1.46, 1.6)], repeat: each(8, 50) }
-  expect_true_colour(dichroic, each(45, 80), samples: 50)
+  expect_true_in_both_lights(dichroic, each(45, 80), samples: 50)
 }
 
 test "so does a single film whose lines are narrow" {
   film = Film { above: 1, index: each(1.33, 4), below: 1, angle: each(85, 89.7) }
-  expect_true_colour(Coating { film }, each(507.084, 4921.433), samples: 2000)
+  expect_true_in_both_lights(Coating { film }, each(507.084, 4921.433), samples: 2000)
 }
 
 // Air gaps that light has to tunnel through, so that it only gets through in narrow lines.
@@ -58,7 +56,7 @@ test "so do cavities between prisms, whose lines come in clusters" {
   set_time_limit(120s)
   prisms = Film { above: 1.7, index: 1, below: 1.7, angle: 55 }
   cavities = Coating { film: prisms, layers: [fixed(2, 1100)], repeat: each(2, 3, 8) }
-  expect_true_colour(cavities, each(200, 330), samples: 1000)
+  expect_true_in_both_lights(cavities, each(200, 330), samples: 1000)
 }
 
 test "a thick single film is a flat grey in transmitted light too" {
@@ -67,59 +65,46 @@ test "a thick single film is a flat grey in transmitted light too" {
   expect spectrum.at(each(380, 555, 780)).is_near(0.96 / 1.04, 1e-12)
 }
 
-// A stack of real materials, of up to 12 layers and less than 20,000 nm of index × thickness.
-type Hundredths = Int where 100 <= it <= 400
-type ViewerHundredths = Int where 100 <= it < 200
-type TenthsOfDegree = Int where 0 <= it < 900
-type WholeNanometres = Int where 0 <= it <= 400
+type LayerNanometres = Int where 0 <= it <= 400
 type FewRepeats = Int where 1 <= it <= 3
-type RealLayers = List<(Hundredths, WholeNanometres)> where it.size <= 3
+type RealLayers = List<(IndexHundredths, LayerNanometres)> where it.size <= 3
 
+// A stack of real materials, of up to 12 layers and less than 20,000 nm of index × thickness.
 data RealCoating {
-  above: ViewerHundredths,
-  index: Hundredths,
-  below: Hundredths,
-  angle: TenthsOfDegree,
-  thickness: WholeNanometres,
+  film: RealFilm,
+  thickness: LayerNanometres,
   layers: RealLayers,
   repeat: FewRepeats,
 }
 
-fn whole(length: WholeNanometres) -> Thickness { Nanometres.units(length * 1000) }
-
 fn RealCoating.coating(self) -> Coating {
-  film = Film {
-    above: F64(@above) / 100,
-    index: F64(@index) / 100,
-    below: F64(@below) / 100,
-    angle: F64(@angle) / 10,
-  }
-
-  layers = @layers.map(((index, length)) => fixed(F64(index) / 100, whole(length)))
-  Coating { film, layers, repeat: @repeat }
+  layers = @layers.map(((index, length)) => fixed(index_of(index), whole(length)))
+  Coating { film: @film.film(), layers, repeat: @repeat }
 }
 
 test "any small stack has its true colour" (real: RealCoating) {
   set_time_limit(120s)
-  expect_true_colour(real.coating(), whole(real.thickness), samples: 200)
+  expect_true_in_both_lights(real.coating(), whole(real.thickness), samples: 200)
 }
 
-test "the two lights add up to white daylight" (real: RealCoating) {
-  coating = real.coating()
-  reflected = coating.spectrum(whole(real.thickness), :reflected)
-  transmitted = coating.spectrum(whole(real.thickness), :transmitted)
-
-  // A single film's two spectra are sampled in different ways.
-  tolerance = if coating.is_stack() { 0.0 } else { 0.001 }
+// `lights_add_up` proves a stack's sum at each wavelength. A single film's two spectra are sampled
+// in different ways, so only their mean is held, though far more tightly than by their colours.
+test "a thin single film's two spectra add up to 1 on average" (
+  real: RealFilm,
+  thickness: LayerNanometres,
+) {
+  coating = Coating { film: real.film() }
+  reflected = coating.spectrum(whole(thickness), :reflected)
+  transmitted = coating.spectrum(whole(thickness), :transmitted)
   total = List.filled_by(401, at => reflected.at(380 + at) + transmitted.at(380 + at)).sum()
-  expect (total / 401).is_near(1, tolerance)
+  expect (total / 401).is_near(1, 0.001)
 }
 
 // The two colours add up to white as linear light, if each channel of each may be this many levels
 // out. Clamping takes from one as much as it adds to the other, so no channel has to be left out.
-fn Coating.adds_up_to_white(self, thickness: Thickness, allowed: Int = 1) -> Bool {
-  reflected = @levels(thickness, :reflected)
-  transmitted = @levels(thickness, :transmitted)
+fn Coating.adds_up_to_white(self, thickness: Thickness, allowed: F64 = 1) -> Bool {
+  reflected = levels_of(@colour(thickness, :reflected))
+  transmitted = levels_of(@colour(thickness, :transmitted))
   [0, 1, 2].all(channel => {
     pair = [reflected[channel], transmitted[channel]]
     least = pair.sum(level => model.linear_light(level - allowed))
@@ -154,8 +139,8 @@ test "a single film's two colours add up to white, right up to the fade" {
   }
 }
 
-test "so do those of any film of real materials" (real: RealCoating, share: Thousandths) {
-  film = real.coating().film
+test "so do those of any film of real materials" (real: RealFilm, share: Thousandths) {
+  film = real.film()
   expect Coating { film }.adds_up_to_white(toward_fade(film, share))
   expect Coating { film }.adds_up_to_white(toward_fade(film, 1000 - share))
 }
@@ -172,16 +157,13 @@ test "a film that's almost a mirror can miss white, but by less than three level
 test "a film that's almost a mirror can move two levels when it's made a stack" {
   mirror = Coating { film: Film { above: 1, index: 2.4, below: 1, angle: 89.99 } }
   stack = Coating { ..mirror, layers: [fixed(1, 0)] }
-  expect mirror.levels(138.651, :reflected) == [0xfc, 0xff, 0xff]
-  expect stack.levels(138.651, :reflected) == [0xfe, 0xff, 0xff]
+  expect mirror.colour(138.651, :reflected).code() == "#fcffff"
+  expect stack.colour(138.651, :reflected).code() == "#feffff"
 }
 
 fn expect_same_colour(one: Coating, thickness: Thickness, other: Coating, others: Thickness) {
   for light in Light.all {
-    expected = one.levels(thickness, light)
-    for channel, level in other.levels(others, light) {
-      expect (level - expected[channel]).abs() <= 1
-    }
+    expect_within_one_level(other.colour(others, light), levels_of(one.colour(thickness, light)))
   }
 }
 
@@ -194,9 +176,9 @@ test "spelling out a repeat keeps the colour" (real: RealCoating) {
   expect_same_colour(coating, thickness, Coating { film: coating.film, layers }, thickness)
 }
 
-test "splitting a layer in two keeps the colour" (real: RealCoating, rest: WholeNanometres) {
+test "splitting a layer in two keeps the colour" (real: RealCoating, rest: LayerNanometres) {
   coating = real.coating()
-  part = Nanometres.units(min(rest, real.thickness) * 1000)
+  part = whole(min(rest, real.thickness))
   split = Coating { ..coating, layers: [fixed(coating.film.index, part)] + coating.layers }
   expect_same_colour(coating, whole(real.thickness), split, whole(real.thickness) - part)
 }
@@ -229,8 +211,8 @@ test "so does making a stack of a thick single film" {
 test "a stack of exactly 20,000 nm isn't too thick, however its sum rounds" {
   hundredths = each(100..=300)
   pairs = each(1, 10, 50)
-  film = Film { ..titania, index: F64(hundredths) / 100 }
-  coating = Coating { film, layers: [times(F64(400 - hundredths) / 100, 1)], repeat: pairs }
+  film = Film { ..titania, index: index_of(hundredths) }
+  coating = Coating { film, layers: [times(index_of(400 - hundredths), 1)], repeat: pairs }
   expect not coating.is_too_thick(Nanometres.units(5_000_000 / pairs))
   expect coating.is_too_thick(Nanometres.units(5_000_000 / pairs + 1))
 }

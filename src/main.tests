@@ -4,6 +4,9 @@ import codec
 import server/scenarios {
   CommandResult, check_all_or_nothing, check_concurrent, read_file, read_file_bytes, run_command,
 }
+import ./channels { expect_within_one_level }
+import ./colour { Colour }
+import ./materials { index_of }
 import ./model
 
 fn with_tool(scene: fn()) {
@@ -231,8 +234,8 @@ fn expect_true_or_refused(arguments: Str, true_levels: fn() -> List<F64>) {
     if outcome.exit_code == 2 and outcome.stderr.contains(too_bright) { return }
 
     expect outcome.exit_code == 0
-    shown = codec.from_hex(outcome.stdout.trim().last_bytes(6)) else panic("no colour code")
-    for channel, level in true_levels() { expect (F64(shown[channel]) - level).abs() <= 1 }
+    code = codec.from_hex(outcome.stdout.trim().last_bytes(6)) else panic("no colour code")
+    expect_within_one_level(Colour { red: code[0], green: code[1], blue: code[2] }, true_levels())
   })
 }
 
@@ -253,18 +256,18 @@ test "light that tunnels is never brightened to a false colour" (
 }
 
 type FewDecades = Int where 0 <= it <= 9
-type Hundredths = Int where 130 <= it <= 200
-type WholeNanometres = Int where 500 <= it <= 2500
+type EdgeOnHundredths = Int where 130 <= it <= 200
+type EdgeOnNanometres = Int where 500 <= it <= 2500
 
 // Ten times nearer to edge-on, a film's lines are a tenth as wide, so ten times the exposure gives
 // the same colour. That lets the model stay where its samples can follow them.
 test "nor is light that only gets through in narrow lines" (
   decades: FewDecades,
-  index: Hundredths,
-  thickness: WholeNanometres,
+  index: EdgeOnHundredths,
+  thickness: EdgeOnNanometres,
 ) with scenarios {
   set_time_limit(120s)
-  film = Film { above: 1, index: F64(index) / 100, below: 1, angle: 89.99 }
+  film = Film { above: 1, index: index_of(index), below: 1, angle: 89.99 }
   angle = 90 - 0.01 / 10.0.powi(decades)
   expect_true_or_refused(
     "--film {film.index} --angle {angle} --at {thickness} --exposure 1e{decades + 2}",

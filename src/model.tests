@@ -155,8 +155,8 @@ fn levels(exposure: F64, samples: Int, fraction_at: fn(F64) -> F64) -> List<F64>
 }
 
 // The linear light that a level stands for. One that's past either end counts as that end.
-pub fn linear_light(level: Int) -> F64 {
-  encoded = F64(level.clamp(0, 255)) / 255
+pub fn linear_light(level: F64) -> F64 {
+  encoded = level.clamp(0, 255) / 255
   if encoded <= 0.04045 { encoded / 12.92 } else { ((encoded + 0.055) / 1.055).pow(2.4) }
 }
 

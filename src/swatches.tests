@@ -1,4 +1,6 @@
+import ./channels { expect_within_one_level }
 import ./film { Angle, Index }
+import ./materials { RealFilm, whole }
 import ./model
 
 const soap = Film { above: 1, index: 1.33, below: 1, angle: 0 }
@@ -84,17 +86,13 @@ test "a thick film fades to grey, with no jump and no false colours" {
   }
 }
 
-// Rounding to a byte accounts for half of the one level that this allows.
-fn expect_true_colour(film: Film, thickness: Thickness) {
-  colour = natural_colour(film, thickness)
-  levels = model.true_levels(film, F64(thickness.units) / 1000, natural_exposure(film))
-  for channel, level in [colour.red, colour.green, colour.blue] {
-    expect (F64(level) - levels[channel]).abs() <= 1
-  }
+fn expect_true_reflection(film: Film, thickness: Thickness) {
+  expected = model.true_levels(film, F64(thickness.units) / 1000, natural_exposure(film))
+  expect_within_one_level(natural_colour(film, thickness), expected)
 }
 
 test "a soap film has its true colour, from the first fringe until it's grey" {
-  expect_true_colour(soap, Nanometres.units(each(0..40).pow(2) * 11_000))
+  expect_true_reflection(soap, Nanometres.units(each(0..40).pow(2) * 11_000))
 }
 
 test "so do oil on water, a glaze at a slant, and a gap between prisms" {
@@ -105,43 +103,23 @@ test "so do oil on water, a glaze at a slant, and a gap between prisms" {
     Film { above: 1.5, index: 1, below: 1.5, angle: 45 },
   )
 
-  expect_true_colour(film, each(60, 330, 710, 1500, 3100, 6400, 13_000))
+  expect_true_reflection(film, each(60, 330, 710, 1500, 3100, 6400, 13_000))
 }
 
 // With one sample for each nanometre, these were up to 7 levels out.
 test "a film that reflects nearly everything has no false tint" {
-  expect_true_colour(Film { ..soap, angle: 85 }, 22_617.537)
-  expect_true_colour(Film { ..soap, angle: 89 }, 5507.084)
-  expect_true_colour(Film { ..soap, angle: 89.7 }, 21_530.433)
-  expect_true_colour(Film { ..soap, index: 2.4, angle: 70 }, 8794.801)
-  expect_true_colour(Film { ..soap, index: 100 }, 188.797)
-  expect_true_colour(Film { above: 1.5, index: 1, below: 1.5, angle: 41.7 }, 303_815.887)
+  expect_true_reflection(Film { ..soap, angle: 85 }, 22_617.537)
+  expect_true_reflection(Film { ..soap, angle: 89 }, 5507.084)
+  expect_true_reflection(Film { ..soap, angle: 89.7 }, 21_530.433)
+  expect_true_reflection(Film { ..soap, index: 2.4, angle: 70 }, 8794.801)
+  expect_true_reflection(Film { ..soap, index: 100 }, 188.797)
+  expect_true_reflection(Film { above: 1.5, index: 1, below: 1.5, angle: 41.7 }, 303_815.887)
 }
 
-// The model divides by zero at exactly a critical angle, which these indexes and angles never meet.
-type ViewerHundredths = Int where 100 <= it < 200
-type Hundredths = Int where 100 <= it <= 400
-type TenthsOfDegree = Int where 0 <= it < 900
-type WholeNanometres = Int where 0 <= it <= 25_000
+type UpTo25Microns = Int where 0 <= it <= 25_000
 
-data RealFilm {
-  above: ViewerHundredths,
-  index: Hundredths,
-  below: Hundredths,
-  angle: TenthsOfDegree,
-}
-
-fn RealFilm.film(self) -> Film {
-  Film {
-    above: F64(@above) / 100,
-    index: F64(@index) / 100,
-    below: F64(@below) / 100,
-    angle: F64(@angle) / 10,
-  }
-}
-
-test "any film of real materials has its true colour" (real: RealFilm, thickness: WholeNanometres) {
-  expect_true_colour(real.film(), Nanometres.units(thickness * 1000))
+test "any film of real materials has its true colour" (real: RealFilm, thickness: UpTo25Microns) {
+  expect_true_reflection(real.film(), whole(thickness))
 }
 
 test "the most that any film of real materials reflects is brightened to white" (real: RealFilm) {

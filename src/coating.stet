@@ -1,6 +1,7 @@
 // All that lies between the two media: the film and its layers, laid down one or more times.
-import ./film { Film, Polarisation, Thickness, to_float, unpolarised }
+import ./film { Film, Polarisation, unpolarised }
 import ./layers { Layer }
+import ./quantities { Thickness, to_float }
 import ./sampling
 import ./spectrum { Spectrum, Wavelength, add_up_to_one }
 import ./stack { Sheet, Stack }

@@ -1,9 +1,9 @@
 import ./channels { expect_within_one_level, levels_of }
 import ./colour { Colour }
-import ./film { Index, Nanometres }
 import ./layers { Multiple }
 import ./materials { IndexHundredths, RealFilm, index_of, whole }
 import ./model
+import ./quantities { Index, Nanometres }
 
 const titania = Film { above: 1, index: 2.3, below: 1.52, angle: 0 }
 

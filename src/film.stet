@@ -1,23 +1,12 @@
 // The optics of one clear film between two clear media. Lengths are in nanometres.
 import math { tau }
+import ./quantities { Angle, Index, Thickness, to_float }
 import ./spectrum { Reflectance, Spectrum, Wavelength }
-
-// No material comes near the upper limit, which only keeps the arithmetic from overflowing.
-pub type Index = F64 where it >= 1, "is below 1", it <= 1e6, "is above 1,000,000"
-
-// Degrees from straight on, measured in the medium that the viewer is in.
-pub type Angle = F64 where 0 <= it < 90, "has to be at least 0 and less than 90"
-
-pub type Nanometres = Decimal(3)
-pub type Thickness = Nanometres where it >= 0, "can't be negative"
 
 // The light and the viewer are both in the medium above.
 pub data Film { above: Index, index: Index, below: Index, angle: Angle }
 
 pub type Polarisation = s | p
-
-// A thickness as a float. It has room for any Thickness times any other.
-pub type Length = F64 where 0 <= it <= 1e32
 
 // A medium's n cos θ over its weight, or 0 if no ray enters it.
 pub type Admittance = F64 where 0 <= it <= 2e6
@@ -179,8 +168,6 @@ inline fn Optics.reflectance(self, thickness: Thickness, wavelength: F64) -> Ref
   crossing = Crossing.of(@normal_squared, tau * to_float(thickness) / wavelength)
   unpolarised(@s.reflectance(crossing), @p.reflectance(crossing))
 }
-
-pub fn to_float(length: Nanometres) -> F64 { F64(length.units) / 1000 }
 
 // Daylight has equal parts of the two polarisations.
 pub fn unpolarised(s: Reflectance, p: Reflectance) -> Reflectance {

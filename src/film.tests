@@ -1,4 +1,5 @@
 import ./model { airy_reflectance, most_reflected }
+import ./quantities { Nanometres }
 
 const soap = Film { above: 1, index: 1.33, below: 1, angle: 0 }
 

@@ -1,5 +1,5 @@
 // The layers that go behind the film.
-import ./film { Index, Length, Nanometres, Thickness, to_float }
+import ./quantities { Index, Length, Nanometres, Thickness, to_float }
 
 pub type Factor = Decimal(3)
 pub type Multiple = Factor where it >= 0

@@ -5,8 +5,9 @@ import io
 import ./chart
 import ./coating { Coating, Light, Repeat, most_layers }
 import ./colour { Exposure }
-import ./film { Angle, Film, Index, Thickness }
+import ./film { Film }
 import ./layers { Layer, LayerList }
+import ./quantities { Angle, Index, Thickness }
 import ./swatches { Count, Selection, Swatch, Sweep, ThicknessList, default_exposure, table_text }
 
 const default_range = Sweep { from: 0, to: 1180, steps: 60 }

@@ -1,6 +1,7 @@
 // Films of real materials, for the tests to generate. The model divides by zero at exactly a
 // critical angle, which these indexes and angles never meet.
-import ./film { Film, Index, Nanometres, Thickness }
+import ./film { Film }
+import ./quantities { Index, Nanometres, Thickness }
 
 pub type IndexHundredths = Int where 100 <= it <= 400
 pub type ViewerHundredths = Int where 100 <= it < 200

@@ -2,9 +2,9 @@
 // nanometres.
 import math { pi, tau }
 import ./film {
-  Admittance, Crossing, Film, Index, Length, NormalSquared, Polarisation, Ratio, checked_ratio,
-  reflected_share,
+  Admittance, Crossing, Film, NormalSquared, Polarisation, Ratio, checked_ratio, reflected_share,
 }
+import ./quantities { Index, Length }
 import ./sampling { FineWavelength, Sample }
 import ./spectrum { Reflectance }
 

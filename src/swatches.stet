@@ -1,7 +1,8 @@
 // Chooses the thicknesses to show, and gives each its colour.
 import ./coating { Coating, Light }
 import ./colour { Colour, Exposure }
-import ./film { Film, Nanometres, Thickness }
+import ./film { Film }
+import ./quantities { Nanometres, Thickness }
 
 // The upper limit only keeps an image's sizes from overflowing.
 pub type Count = Int where 1 <= it <= 1_000_000_000

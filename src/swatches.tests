@@ -1,7 +1,7 @@
 import ./channels { expect_within_one_level }
-import ./film { Angle, Index }
 import ./materials { RealFilm, whole }
 import ./model
+import ./quantities { Angle, Index }
 
 const soap = Film { above: 1, index: 1.33, below: 1, angle: 0 }
 

@@ -1,5 +1,5 @@
 // All that lies between the two media: the film and its layers, laid down one or more times.
-import ./film { Film, Polarisation, unpolarised }
+import ./film { Film, Media, Polarisation, unpolarised }
 import ./layers { Layer }
 import ./quantities { Thickness, to_float }
 import ./sampling
@@ -68,13 +68,13 @@ fn Coating.needs_fine_sampling(self, thickness: Thickness, light: Light) -> Bool
 // The reflectance, with every fringe followed. The thicker the layers, the longer that takes.
 fn Coating.sharp_spectrum(self, thickness: Thickness) -> Spectrum {
   sheets = @sheets(thickness)
-  s = polarised_spectrum(@film, sheets, :s)
-  p = polarised_spectrum(@film, sheets, :p)
+  s = polarised_spectrum(@film.media, sheets, :s)
+  p = polarised_spectrum(@film.media, sheets, :p)
   Spectrum.of(wavelength => unpolarised(s.at(wavelength), p.at(wavelength)))
 }
 
-fn polarised_spectrum(film: Film, sheets: [Sheet], polarisation: Polarisation) -> Spectrum {
-  stack = Stack(film, sheets, polarisation)
+fn polarised_spectrum(media: Media, sheets: [Sheet], polarisation: Polarisation) -> Spectrum {
+  stack = Stack(media, sheets, polarisation)
   sampling.spectrum(wavelength => stack.sample(wavelength))
 }
 

@@ -5,7 +5,7 @@ import ./materials { IndexHundredths, RealFilm, index_of, whole }
 import ./model
 import ./quantities { Index, Nanometres }
 
-const titania = Film { above: 1, index: 2.3, below: 1.52, angle: 0 }
+const titania = Film { index: 2.3, media: Media { below: 1.52 } }
 
 fn fixed(index: Index, thickness: Thickness) -> Layer { Layer { index, depth: :fixed(thickness) } }
 
@@ -41,26 +41,26 @@ fn expect_true_in_both_lights(coating: Coating, thickness: Thickness, samples: I
 
 test "dichroic glass has its true colour" {
   set_time_limit(120s)
-  film = Film { ..titania, angle: each(0, 45, 80) }
+  film = Film { ..titania, media: Media { ..titania.media, angle: each(0, 45, 80) } }
   dichroic = Coating { film, layers: [times(1.46, 1.6)], repeat: each(8, 50) }
   expect_true_in_both_lights(dichroic, each(45, 80), samples: 50)
 }
 
 test "so does a single film whose lines are narrow" {
-  film = Film { above: 1, index: each(1.33, 4), below: 1, angle: each(85, 89.7) }
+  film = Film { index: each(1.33, 4), media: Media { angle: each(85, 89.7) } }
   expect_true_in_both_lights(Coating { film }, each(507.084, 4921.433), samples: 2000)
 }
 
 // Air gaps that light has to tunnel through, so that it only gets through in narrow lines.
 test "so do cavities between prisms, whose lines come in clusters" {
   set_time_limit(120s)
-  prisms = Film { above: 1.7, index: 1, below: 1.7, angle: 55 }
+  prisms = Film { index: 1, media: Media { above: 1.7, below: 1.7, angle: 55 } }
   cavities = Coating { film: prisms, layers: [fixed(2, 1100)], repeat: each(2, 3, 8) }
   expect_true_in_both_lights(cavities, each(200, 330), samples: 1000)
 }
 
 test "a thick single film is a flat grey in transmitted light too" {
-  pane = Coating { film: Film { above: 1, index: 1.5, below: 1, angle: 0 } }
+  pane = Coating { film: Film { index: 1.5 } }
   spectrum = pane.spectrum(each(13_333.334, 3_000_000), :transmitted)
   expect spectrum.at(each(380, 555, 780)).is_near(0.96 / 1.04, 1e-12)
 }
@@ -118,18 +118,19 @@ type Thousandths = Int where 0 <= it <= 1000
 // That much of the greatest thickness that hasn't faded to grey, which is a path difference of
 // 40 µm. Past its critical angle a film never fades, so it's taken to 2 µm.
 fn toward_fade(film: Film, share: Thousandths) -> Thickness {
-  normal_squared = film.index.powi(2) - (film.above * film.angle.to_radians().sin()).powi(2)
+  normal_squared =
+    film.index.powi(2) - (film.media.above * film.media.angle.to_radians().sin()).powi(2)
   thickest = if normal_squared > 0 { 19_999.999999 / normal_squared.sqrt() } else { 2000 }
   Nanometres.units((thickest * F64(share)).floor().to_int() else panic("too thick"))
 }
 
 test "a single film's two colours add up to white, right up to the fade" {
   film = each(
-    Film { above: 1, index: 2.3, below: 1, angle: 0 },
-    Film { above: 1, index: 1.33, below: 1, angle: 85 },
-    Film { above: 1, index: 1.47, below: 1.33, angle: 30 },
-    Film { above: 1, index: 4, below: 1, angle: 89 },
-    Film { above: 1.5, index: 1, below: 1.5, angle: 41.7 },
+    Film { index: 2.3 },
+    Film { index: 1.33, media: Media { angle: 85 } },
+    Film { index: 1.47, media: Media { below: 1.33, angle: 30 } },
+    Film { index: 4, media: Media { angle: 89 } },
+    Film { index: 1, media: Media { above: 1.5, below: 1.5, angle: 41.7 } },
   )
 
   last = toward_fade(film, 1000)
@@ -149,13 +150,13 @@ test "so do those of any film of real materials" (real: RealFilm, share: Thousan
 // falls on one of the reflection's samples.
 test "a film that's almost a mirror can miss white, but by less than three levels" {
   (index, angle, thickness): (Index, F64, Thickness) = each((2.4, 89.99, 138.651), (4, 89.9, 58.74))
-  coating = Coating { film: Film { above: 1, index, below: 1, angle } }
+  coating = Coating { film: Film { index, media: Media { angle } } }
   expect not coating.adds_up_to_white(thickness)
   expect coating.adds_up_to_white(thickness, allowed: 3)
 }
 
 test "a film that's almost a mirror can move two levels when it's made a stack" {
-  mirror = Coating { film: Film { above: 1, index: 2.4, below: 1, angle: 89.99 } }
+  mirror = Coating { film: Film { index: 2.4, media: Media { angle: 89.99 } } }
   stack = Coating { ..mirror, layers: [fixed(1, 0)] }
   expect mirror.colour(138.651, :reflected).code() == "#fcffff"
   expect stack.colour(138.651, :reflected).code() == "#feffff"
@@ -193,10 +194,8 @@ test "adding a layer of no thickness keeps the colour" (real: RealCoating, index
 // A single film is sampled another way, and is averaged just past the thickest that a stack may be.
 test "so does making a stack of a thick single film" {
   film = Film {
-    above: each(1, 1.33),
     index: each(1.25, 4, 100),
-    below: each(1, 1.52),
-    angle: each(0, 48, 85, 89.7),
+    media: Media { above: each(1, 1.33), below: each(1, 1.52), angle: each(0, 48, 85, 89.7) },
   }
 
   thickness = Nanometres.from_float(each(5003.0, 20_000.0) / film.index, :half_even) else panic("?")

@@ -3,8 +3,10 @@ import math { tau }
 import ./quantities { Angle, Index, Thickness, to_float }
 import ./spectrum { Reflectance, Spectrum, Wavelength }
 
-// The light and the viewer are both in the medium above.
-pub data Film { above: Index, index: Index, below: Index, angle: Angle }
+// The two media that a coating lies between, and the angle that it's seen at from the one above.
+pub data Media { above: Index = 1, below: Index = 1, angle: Angle = 0 }
+
+pub data Film { index: Index, media: Media = Media {} }
 
 pub type Polarisation = s | p
 
@@ -58,21 +60,24 @@ pub fn Film.spectrum(self, thickness: Thickness) -> Spectrum {
 }
 
 pub fn Film.is_too_thick_for_colour(self, thickness: Thickness) -> Bool {
-  @normal_squared(@index) > 0 and @path_difference(thickness) > longest_coloured_path
+  @normal_squared() > 0 and @path_difference(thickness) > longest_coloured_path
 }
+
+fn Film.normal_squared(self) -> NormalSquared { @media.normal_squared(@index) }
 
 // Light from the far face travels 2 d n cos θ further than light from the near one.
 fn Film.path_difference(self, thickness: Thickness) -> F64 {
-  require @normal_squared(@index) > 0
+  require @normal_squared() > 0
 
-  2 * to_float(thickness) * @normal_squared(@index).sqrt()
+  2 * to_float(thickness) * @normal_squared().sqrt()
 }
 
 // Most films need one sample. But one that reflects nearly everything, as at a grazing angle, has
 // thin dark lines for fringes, and hitting some while missing others would give it a false tint.
 // They're narrower the longer the path is, and the less light gets through.
 fn Film.samples_per_nanometre(self, thickness: Thickness) -> Samples {
-  if @normal_squared(@index) <= 0 or @normal_squared(@below) <= 0 { return 1 }  // No fringes.
+  // There are no fringes if no ray enters the film, or none leaves it.
+  if @normal_squared() <= 0 or @media.normal_squared(@media.below) <= 0 { return 1 }
 
   // The s polarisation has the narrowest lines. The two lengths were found by trial, to keep a
   // colour within one level of a finely sampled model's. A film that's almost a mirror can still be
@@ -112,18 +117,18 @@ proof fn sum_stays_within_count(total: F64, next: Reflectance, count: Int) {
 }
 
 fn Film.average_reflectance(self) -> Reflectance {
-  require @normal_squared(@index) > 0
+  require @normal_squared() > 0
 
   unpolarised(@polarised_average(:s), @polarised_average(:p))
 }
 
 // Over a whole fringe, the light that gets through is the geometric mean of its two extremes.
 fn Film.polarised_average(self, polarisation: Polarisation) -> Reflectance {
-  require @normal_squared(@index) > 0
+  require @normal_squared() > 0
 
   faces = @faces(polarisation)
-  half_wave = faces.reflectance(Crossing.at(@normal_squared(@index), swing: 0))
-  quarter_wave = faces.reflectance(Crossing.at(@normal_squared(@index), swing: 1))
+  half_wave = faces.reflectance(Crossing.at(@normal_squared(), swing: 0))
+  quarter_wave = faces.reflectance(Crossing.at(@normal_squared(), swing: 1))
   1 - ((1 - half_wave) * (1 - quarter_wave)).sqrt()
 }
 
@@ -132,7 +137,7 @@ pub fn Film.peak_reflectance(self) -> Reflectance {
   claim never panics except [checked_ratio]
 
   // At or past its critical angle, a thick enough film reflects everything.
-  if @normal_squared(@index) <= 0 { return 1 }
+  if @normal_squared() <= 0 { return 1 }
 
   // One polarisation may brighten as the other dims, so the peak can be anywhere in a fringe. But
   // each is concave in the swing, so their mean has one peak, and ever smaller steps climb to it.
@@ -157,7 +162,7 @@ fn Optics.reflectance_at(self, swing: Swing) -> Reflectance {
 }
 
 fn Film.optics(self) -> Optics {
-  Optics { normal_squared: @normal_squared(@index), s: @faces(:s), p: @faces(:p) }
+  Optics { normal_squared: @normal_squared(), s: @faces(:s), p: @faces(:p) }
 }
 
 // The fraction of unpolarised light that's reflected, counting every bounce inside the film.
@@ -177,7 +182,7 @@ pub fn unpolarised(s: Reflectance, p: Reflectance) -> Reflectance {
 }
 
 // This is Snell's law. Written with a sine, it would lose its precision at grazing angles.
-pub fn Film.normal_squared(self, index: Index) -> NormalSquared {
+pub fn Media.normal_squared(self, index: Index) -> NormalSquared {
   claim if index == @above { result >= 0 }
 
   cos = checked_ratio(@angle.to_radians().cos())
@@ -221,20 +226,22 @@ fn Film.faces(self, polarisation: Polarisation) -> Faces {
   claim never panics except [checked_ratio]
 
   // In total internal reflection, nothing gets through.
-  if @normal_squared(@below) <= 0 { return Faces { contrast: 0, mismatch: 0, coupling: 0 } }
+  if @media.normal_squared(@media.below) <= 0 {
+    return Faces { contrast: 0, mismatch: 0, coupling: 0 }
+  }
 
-  above = @admittance(@above, polarisation)
-  below = @admittance(@below, polarisation)
+  above = @media.admittance(@media.above, polarisation)
+  below = @media.admittance(@media.below, polarisation)
   weight = polarisation.weight(@index)
   prove 0 <= above <= 2e6 and 0 <= below <= 2e6 and 1 <= weight <= 2e12
   Faces {
     contrast: above - below,
-    mismatch: above * below * weight - @normal_squared(@index) / weight,
+    mismatch: above * below * weight - @normal_squared() / weight,
     coupling: 4 * above * below,
   }
 }
 
-pub fn Film.admittance(self, index: Index, polarisation: Polarisation) -> Admittance {
+pub fn Media.admittance(self, index: Index, polarisation: Polarisation) -> Admittance {
   claim never panics except [checked_ratio]
 
   normal_squared = @normal_squared(index)

@@ -1,7 +1,7 @@
 import ./model { airy_reflectance, most_reflected }
 import ./quantities { Nanometres }
 
-const soap = Film { above: 1, index: 1.33, below: 1, angle: 0 }
+const soap = Film { index: 1.33 }
 
 fn Film.reflectance(self, thickness: Thickness, wavelength: F64) -> Reflectance {
   @optics().reflectance(thickness, wavelength)
@@ -9,39 +9,43 @@ fn Film.reflectance(self, thickness: Thickness, wavelength: F64) -> Reflectance 
 
 test "a film with no thickness leaves the bare surface" {
   expect soap.reflectance(0, 550) == 0
-  expect Film { ..soap, below: 1.5 }.reflectance(0, 550).is_near(0.04, 1e-12)
+  expect Film { ..soap, media: Media { below: 1.5 } }.reflectance(0, 550).is_near(0.04, 1e-12)
 }
 
 test "a free film is brightest at a quarter wave, and dark at a half wave" {
-  film = Film { ..soap, index: 1.5 }
+  film = Film { index: 1.5 }
   expect film.reflectance(100, 600).is_near(25.0 / 169, 1e-12)
   expect film.reflectance(200, 600).is_near(0, 1e-12)
 }
 
 test "an ideal anti-reflection coating reflects nothing" {
-  expect Film { above: 1, index: 1.25, below: 1.5625, angle: 0 }.reflectance(110, 550) < 1e-20
+  expect Film { index: 1.25, media: Media { below: 1.5625 } }.reflectance(110, 550) < 1e-20
 }
 
 test "at Brewster's angle, only one polarisation is reflected" {
-  glass = Film { above: 1, index: 1.5, below: 1.5, angle: F64.atan(1.5).to_degrees() }
+  glass = Film { index: 1.5, media: Media { below: 1.5, angle: F64.atan(1.5).to_degrees() } }
   expect glass.reflectance(300, 550).is_near(25.0 / 169 / 2, 1e-12)
 }
 
 test "past the critical angle of the medium below, everything is reflected" {
-  film = Film { above: 1.5, index: 1.33, below: 1, angle: 45 }
+  film = Film { index: 1.33, media: Media { above: 1.5, angle: 45 } }
   expect film.reflectance(each(0, 100, 5000), 550) == 1
 }
 
 test "light tunnels through a thin gap between prisms, but not a thick one" {
-  gap = Film { above: 1.5, index: 1, below: 1.5, angle: 60 }
+  gap = Film { index: 1, media: Media { above: 1.5, below: 1.5, angle: 60 } }
   expect gap.reflectance(1, 550) < 0.001
   expect gap.reflectance(1_000_000, 550) == 1
 }
 
 test "nothing jumps at the film's own critical angle" {
   critical = F64.asin(0.5).to_degrees()
-  gap = Film { above: 2, index: 1, below: 2, angle: critical }
-  nearby = Film { ..gap, angle: critical + each(-1e-9, -4e-15, 4e-15, 1e-9) }
+  gap = Film { index: 1, media: Media { above: 2, below: 2, angle: critical } }
+  nearby = Film {
+    ..gap,
+    media: Media { ..gap.media, angle: critical + each(-1e-9, -4e-15, 4e-15, 1e-9) },
+  }
+
   expect nearby.reflectance(100, 550).is_near(gap.reflectance(100, 550), 1e-8)
 }
 
@@ -51,10 +55,12 @@ test "reflectance is from 0 to 1" (film: Film, thickness: Thickness, wavelength:
 
 test "reflectance is from 0 to 1 at the ends of every range" {
   film = Film {
-    above: each(1, 1.5, 1e6),
     index: each(1, 1.5, 1e6),
-    below: each(1, 1.5, 1e6),
-    angle: each(0, 45, 89.99999999999999),
+    media: Media {
+      above: each(1, 1.5, 1e6),
+      below: each(1, 1.5, 1e6),
+      angle: each(0, 45, 89.99999999999999),
+    },
   }
 
   thickness: Thickness = each(0, 0.001, Nanometres.units(Int.max_value()))
@@ -64,7 +70,7 @@ test "reflectance is from 0 to 1 at the ends of every range" {
 }
 
 test "a phase too large for the ordinary sine still gives a reflectance" {
-  expect 0 <= Film { ..soap, index: 592_780 }.reflectance(918_967_084_291.226, 380) <= 1
+  expect 0 <= Film { index: 592_780 }.reflectance(918_967_084_291.226, 380) <= 1
 }
 
 test "a spectrum has each wavelength's reflectance, or a thick film's average" (
@@ -84,7 +90,7 @@ test "a spectrum has each wavelength's reflectance, or a thick film's average" (
 }
 
 test "an ordinary film is sampled once, at each whole nanometre" {
-  film = Film { ..soap, angle: each(0, 60) }
+  film = Film { ..soap, media: Media { angle: each(0, 60) } }
   thickness: Thickness = each(0, 500, 15_000)
   spectrum = film.spectrum(thickness)
   for wavelength in 380..=780 {
@@ -98,35 +104,35 @@ test "a band's samples are centred on its wavelength" {
 }
 
 test "fringes are averaged past a path difference of 40 µm, and not before" {
-  film = Film { ..soap, index: 2 }
+  film = Film { index: 2 }
   expect film.spectrum(10_000).at(500) < 1e-12
   expect film.spectrum(10_000.001).at(500).is_near(0.2, 1e-12)
 }
 
 test "a pane of glass reflects the textbook 2R / (1 + R)" {
-  pane = Film { ..soap, index: 1.5 }.spectrum(3_000_000)
+  pane = Film { index: 1.5 }.spectrum(3_000_000)
   expect pane.at(each(380, 555, 780)).is_near(0.08 / 1.04, 1e-12)
 }
 
 test "the average is that of many fringes" {
-  film = Film { above: 1, index: each(1.33, 2.4), below: each(1, 1.5), angle: each(0, 70) }
+  film = Film { index: each(1.33, 2.4), media: Media { below: each(1, 1.5), angle: each(0, 70) } }
   samples = List.filled_by(20_000, at => film.reflectance(Nanometres.units(at * 7001), 550))
   expect film.average_reflectance().is_near(samples.sum() / 20_000, 1e-3)
 }
 
 test "the peak is at a quarter wave for a free film, and at no thickness for a coating" {
-  expect Film { ..soap, index: 1.5 }.peak_reflectance().is_near(25.0 / 169, 1e-12)
-  expect Film { ..soap, below: 1.5 }.peak_reflectance().is_near(0.04, 1e-12)
+  expect Film { index: 1.5 }.peak_reflectance().is_near(25.0 / 169, 1e-12)
+  expect Film { ..soap, media: Media { below: 1.5 } }.peak_reflectance().is_near(0.04, 1e-12)
 }
 
 // Past Brewster's angle at just one face, as for oil on water at 70°, the two polarisations peak at
 // different thicknesses.
 test "the peak is the most that any one thickness reflects" {
-  film = Film { above: 1, index: 1.47, below: each(1, 1.33, 2), angle: each(0, 30, 70) }
+  film = Film { index: 1.47, media: Media { below: each(1, 1.33, 2), angle: each(0, 30, 70) } }
   expect film.peak_reflectance().is_near(most_reflected(film), 1e-5)
 }
 
-expect Film { above: 1.5, index: 1, below: 1.5, angle: 60 }.peak_reflectance() == 1
+expect Film { index: 1, media: Media { above: 1.5, below: 1.5, angle: 60 } }.peak_reflectance() == 1
 
 test "nothing is brighter than the peak" (
   film: Film,
@@ -138,10 +144,12 @@ test "nothing is brighter than the peak" (
 
 test "matches Airy's formula" {
   film = Film {
-    above: each(1, 1.33, 1.9),
     index: each(1, 1.47, 2.4),
-    below: each(1, 1.33, 3.5),
-    angle: each(0, 20, 50, 85),
+    media: Media {
+      above: each(1, 1.33, 1.9),
+      below: each(1, 1.33, 3.5),
+      angle: each(0, 20, 50, 85),
+    },
   }
 
   for thickness in [0, 35, 280, 1900] {

@@ -5,7 +5,7 @@ import io
 import ./chart
 import ./coating { Coating, Light, Repeat, most_layers }
 import ./colour { Exposure }
-import ./film { Film }
+import ./film { Film, Media }
 import ./layers { Layer, LayerList }
 import ./quantities { Angle, Index, Thickness }
 import ./swatches { Count, Selection, Swatch, Sweep, ThicknessList, default_exposure, table_text }
@@ -43,7 +43,7 @@ data Options {
     (1 + listed(layers).size) * repeat <= most_layers,
     "--layers and --repeat make more than 100 layers, counting the film",
     not Coating {
-      film: Film { above, index: film, below, angle },
+      film: Film { index: film, media: Media { above, below, angle } },
       layers: listed(layers),
       repeat,
     }.is_too_thick(selected(at, from, to, steps).thickest()),
@@ -113,10 +113,10 @@ spec fn are_requested(swatches: [Swatch], options: Options) -> Bool {
   any Selection.swatches(selection, coating, light, exposure) returned made {
     made == swatches
       and is_requested(selection, options)
-      and coating.film.above == options.above
+      and coating.film.media.above == options.above
       and coating.film.index == options.film
-      and coating.film.below == options.below
-      and coating.film.angle == options.angle
+      and coating.film.media.below == options.below
+      and coating.film.media.angle == options.angle
       and coating.layers == listed(options.layers)
       and coating.repeat == options.repeat
       and light == options.light
@@ -157,10 +157,8 @@ fn run(options: Options) {
   claim succeeds == (io.save_with returned _ and io.write_stdout returned _)
 
   film = Film {
-    above: options.above,
     index: options.film,
-    below: options.below,
-    angle: options.angle,
+    media: Media { above: options.above, below: options.below, angle: options.angle },
   }
 
   coating = Coating { film, layers: listed(options.layers), repeat: options.repeat }

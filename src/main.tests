@@ -247,7 +247,7 @@ test "light that tunnels is never brightened to a false colour" (
   decades: Decades,
   extra: ExtraNanometres,
 ) with scenarios {
-  gap = Coating { film: Film { above: 1.5, index: 1, below: 1.5, angle: 60 } }
+  gap = Coating { film: Film { index: 1, media: Media { above: 1.5, below: 1.5, angle: 60 } } }
   thickness = 130 * decades + 100 + extra
   expect_true_or_refused(
     "--film 1 --above 1.5 --below 1.5 --angle 60 --at {thickness} --exposure 1e{decades}",
@@ -267,7 +267,7 @@ test "nor is light that only gets through in narrow lines" (
   thickness: EdgeOnNanometres,
 ) with scenarios {
   set_time_limit(120s)
-  film = Film { above: 1, index: index_of(index), below: 1, angle: 89.99 }
+  film = Film { index: index_of(index), media: Media { angle: 89.99 } }
   angle = 90 - 0.01 / 10.0.powi(decades)
   expect_true_or_refused(
     "--film {film.index} --angle {angle} --at {thickness} --exposure 1e{decades + 2}",

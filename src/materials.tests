@@ -1,6 +1,6 @@
 // Films of real materials, for the tests to generate. The model divides by zero at exactly a
 // critical angle, which these indexes and angles never meet.
-import ./film { Film }
+import ./film { Film, Media }
 import ./quantities { Index, Nanometres, Thickness }
 
 pub type IndexHundredths = Int where 100 <= it <= 400
@@ -16,10 +16,8 @@ pub data RealFilm {
 
 pub fn RealFilm.film(self) -> Film {
   Film {
-    above: index_of(@above),
     index: index_of(@index),
-    below: index_of(@below),
-    angle: F64(@angle) / 10,
+    media: Media { above: index_of(@above), below: index_of(@below), angle: F64(@angle) / 10 },
   }
 }
 

@@ -2,7 +2,7 @@
 import math { pi, tau }
 import ./cie
 import ./coating { Coating, Light }
-import ./film { Film }
+import ./film { Film, Media }
 import ./stack { Sheet }
 
 data Complex { re: F64, im: F64 = 0 }
@@ -25,9 +25,9 @@ pub fn airy_reflectance(film: Film, thickness: F64, wavelength: F64) -> F64 {
 
 // Fresnel's coefficients at each face, and Airy's sum, for the s and then the p polarisation.
 fn polarised_airy(film: Film, thickness: F64, wavelength: F64) -> List<F64> {
-  indexes: [F64; 3] = [film.above, film.index, film.below]
+  indexes: [F64; 3] = [film.media.above, film.index, film.media.below]
   cosines = indexes.map(index => {
-    rest = 1 - (film.above * (film.angle * pi / 180).sin() / index).powi(2)
+    rest = 1 - (film.media.above * (film.media.angle * pi / 180).sin() / index).powi(2)
     if rest >= 0 { Complex { re: rest.sqrt() } } else { Complex { re: 0, im: (-rest).sqrt() } }
   })
 
@@ -51,19 +51,20 @@ pub data Fractions { reflected: F64, transmitted: F64 }
 
 pub Fractions is vector
 
-// Unpolarised light that meets the sheets, between the film's two media and at its angle.
-pub fn stack_fractions(film: Film, sheets: [Sheet], wavelength: F64) -> Fractions {
-  (rouard(film, sheets, wavelength, is_p: false) + rouard(film, sheets, wavelength, is_p: true)) / 2
+// Unpolarised light that meets the sheets, between the two media and at their angle.
+pub fn stack_fractions(media: Media, sheets: [Sheet], wavelength: F64) -> Fractions {
+  (rouard(media, sheets, wavelength, is_p: false) + rouard(media, sheets, wavelength, is_p: true))
+    / 2
 }
 
 // Rouard's method: Airy's sum for the last layer stands in for the far face of the one before.
-fn rouard(film: Film, sheets: [Sheet], wavelength: F64, is_p: Bool) -> Fractions {
-  sine = film.above * (film.angle * pi / 180).sin()
+fn rouard(media: Media, sheets: [Sheet], wavelength: F64, is_p: Bool) -> Fractions {
+  sine = media.above * (media.angle * pi / 180).sin()
   one = Complex { re: 1 }
-  below = admittance(film.below, sine, is_p)
+  below = admittance(media.below, sine, is_p)
   var far = below, r = Complex { re: 0 }, t = one
   for at in reverse 0..=sheets.size {
-    sheet = if at == 0 { Sheet { index: film.above, thickness: 0 } } else { sheets[at - 1] }
+    sheet = if at == 0 { Sheet { index: media.above, thickness: 0 } } else { sheets[at - 1] }
     near = admittance(sheet.index, sine, is_p)
     face = (near - far) / (near + far)
     phase = normal(sheet.index, sine) * (tau * sheet.thickness / wavelength)
@@ -90,7 +91,8 @@ fn admittance(index: F64, sine: F64, is_p: Bool) -> Complex {
 // every reflectance that it ever does. Past its critical angle it has no fringes, and thickest is
 // brightest.
 pub fn most_reflected(film: Film) -> F64 {
-  normal_squared = film.index.powi(2) - (film.above * (film.angle * pi / 180).sin()).powi(2)
+  normal_squared =
+    film.index.powi(2) - (film.media.above * (film.media.angle * pi / 180).sin()).powi(2)
   thickest = if normal_squared > 0 { 550 / 4.0 / normal_squared.sqrt() } else { 1e9 }
   tried = List.filled_by(4001, step => airy_reflectance(film, thickest * F64(step) / 4000, 550))
   tried.max() else panic("no samples")
@@ -124,7 +126,7 @@ pub fn coating_levels(
   }
 
   levels(exposure, samples, wavelength => {
-    fractions = stack_fractions(coating.film, sheets, wavelength)
+    fractions = stack_fractions(coating.film.media, sheets, wavelength)
     if light == :reflected { fractions.reflected } else { fractions.transmitted }
   })
 }

@@ -2,7 +2,7 @@
 // nanometres.
 import math { pi, tau }
 import ./film {
-  Admittance, Crossing, Film, NormalSquared, Polarisation, Ratio, checked_ratio, reflected_share,
+  Admittance, Crossing, Media, NormalSquared, Polarisation, Ratio, checked_ratio, reflected_share,
 }
 import ./quantities { Index, Length }
 import ./sampling { FineWavelength, Sample }
@@ -18,18 +18,17 @@ pub type Stack { above: Admittance, layers: List<TiltedSheet>, below: Admittance
 data TiltedSheet { normal_squared: NormalSquared, weight: F64, thickness: Length }
   where 1 <= weight <= 2e12
 
-// The sheets take the film's place between its two media.
-pub fn Stack.new(film: Film, sheets: [Sheet], polarisation: Polarisation) -> Stack {
+pub fn Stack.new(media: Media, sheets: [Sheet], polarisation: Polarisation) -> Stack {
   layers = sheets.map(sheet => TiltedSheet {
-    normal_squared: film.normal_squared(sheet.index),
+    normal_squared: media.normal_squared(sheet.index),
     weight: polarisation.weight(sheet.index),
     thickness: sheet.thickness,
   })
 
   Stack {
-    above: film.admittance(film.above, polarisation),
+    above: media.admittance(media.above, polarisation),
     layers,
-    below: film.admittance(film.below, polarisation),
+    below: media.admittance(media.below, polarisation),
   }
 }
 

@@ -1,9 +1,10 @@
 import ./channels { expect_within_one_level }
+import ./film { Media }
 import ./materials { RealFilm, whole }
 import ./model
 import ./quantities { Angle, Index }
 
-const soap = Film { above: 1, index: 1.33, below: 1, angle: 0 }
+const soap = Film { index: 1.33 }
 
 fn thicknesses(sweep: Sweep) -> List<Thickness> {
   sweep.swatches(Coating { film: soap }, :reflected, 1).map(swatch => swatch.thickness)
@@ -70,12 +71,12 @@ test "a soap film goes through Newton's colours" {
 }
 
 test "a very faint film is brightened too" {
-  faint = Film { ..soap, index: 1.0001 }
+  faint = Film { index: 1.0001 }
   expect natural_colour(faint, 133) is Colour { red: 235..=255, green: 235..=255, blue: 235..=255 }
 }
 
 test "a film that matches both media is black" (index: Index, angle: Angle, thickness: Thickness) {
-  film = Film { above: index, index, below: index, angle }
+  film = Film { index, media: Media { above: index, below: index, angle } }
   expect natural_colour(film, thickness).code() == "#000000"
 }
 
@@ -97,10 +98,10 @@ test "a soap film has its true colour, from the first fringe until it's grey" {
 
 test "so do oil on water, a glaze at a slant, and a gap between prisms" {
   film = each(
-    Film { above: 1, index: 1.47, below: 1.33, angle: 30 },
-    Film { above: 1, index: 2.4, below: 1.5, angle: 60 },
-    Film { above: 1.5, index: 1, below: 1.5, angle: 40 },
-    Film { above: 1.5, index: 1, below: 1.5, angle: 45 },
+    Film { index: 1.47, media: Media { below: 1.33, angle: 30 } },
+    Film { index: 2.4, media: Media { below: 1.5, angle: 60 } },
+    Film { index: 1, media: Media { above: 1.5, below: 1.5, angle: 40 } },
+    Film { index: 1, media: Media { above: 1.5, below: 1.5, angle: 45 } },
   )
 
   expect_true_reflection(film, each(60, 330, 710, 1500, 3100, 6400, 13_000))
@@ -108,12 +109,15 @@ test "so do oil on water, a glaze at a slant, and a gap between prisms" {
 
 // With one sample for each nanometre, these were up to 7 levels out.
 test "a film that reflects nearly everything has no false tint" {
-  expect_true_reflection(Film { ..soap, angle: 85 }, 22_617.537)
-  expect_true_reflection(Film { ..soap, angle: 89 }, 5507.084)
-  expect_true_reflection(Film { ..soap, angle: 89.7 }, 21_530.433)
-  expect_true_reflection(Film { ..soap, index: 2.4, angle: 70 }, 8794.801)
-  expect_true_reflection(Film { ..soap, index: 100 }, 188.797)
-  expect_true_reflection(Film { above: 1.5, index: 1, below: 1.5, angle: 41.7 }, 303_815.887)
+  expect_true_reflection(Film { ..soap, media: Media { angle: 85 } }, 22_617.537)
+  expect_true_reflection(Film { ..soap, media: Media { angle: 89 } }, 5507.084)
+  expect_true_reflection(Film { ..soap, media: Media { angle: 89.7 } }, 21_530.433)
+  expect_true_reflection(Film { index: 2.4, media: Media { angle: 70 } }, 8794.801)
+  expect_true_reflection(Film { index: 100 }, 188.797)
+  expect_true_reflection(
+    Film { index: 1, media: Media { above: 1.5, below: 1.5, angle: 41.7 } },
+    303_815.887,
+  )
 }
 
 type UpTo25Microns = Int where 0 <= it <= 25_000
@@ -124,7 +128,9 @@ test "any film of real materials has its true colour" (real: RealFilm, thickness
 
 test "the most that any film of real materials reflects is brightened to white" (real: RealFilm) {
   film = real.film()
-  if film.above == film.index == film.below { return }  // It reflects nothing, and stays black.
+
+  // It reflects nothing, and stays black.
+  if film.media.above == film.index == film.media.below { return }
 
   expect (model.most_reflected(film) * natural_exposure(film)).is_near(1, 1e-5)
 }

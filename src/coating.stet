@@ -1,6 +1,7 @@
 // All that lies between the two media: the film and its layers, laid down one or more times.
-import ./film { Film, Media, Polarisation, unpolarised }
+import ./film { Film }
 import ./layers { Layer }
+import ./optics { Media, Polarisation, unpolarised }
 import ./quantities { Thickness, to_float }
 import ./sampling
 import ./spectrum { Spectrum, Wavelength, add_up_to_one }

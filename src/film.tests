@@ -4,7 +4,7 @@ import ./quantities { Nanometres }
 const soap = Film { index: 1.33 }
 
 fn Film.reflectance(self, thickness: Thickness, wavelength: F64) -> Reflectance {
-  @optics().reflectance(thickness, wavelength)
+  @tilted().reflectance_at_wavelength(thickness, wavelength)
 }
 
 test "a film with no thickness leaves the bare surface" {
@@ -82,7 +82,7 @@ test "a spectrum has each wavelength's reflectance, or a thick film's average" (
     expected = if film.is_too_thick_for_colour(thickness) {
       film.average_reflectance()
     } else {
-      film.optics().band_reflectance(thickness, wavelength, film.samples_per_nanometre(thickness))
+      film.tilted().band_reflectance(thickness, wavelength, film.samples_per_nanometre(thickness))
     }
 
     expect spectrum.at(wavelength) == expected
@@ -100,7 +100,7 @@ test "an ordinary film is sampled once, at each whole nanometre" {
 
 test "a band's samples are centred on its wavelength" {
   expected = (airy_reflectance(soap, 900, 549.75) + airy_reflectance(soap, 900, 550.25)) / 2
-  expect soap.optics().band_reflectance(900, 550, samples: 2).is_near(expected, 1e-12)
+  expect soap.tilted().band_reflectance(900, 550, samples: 2).is_near(expected, 1e-12)
 }
 
 test "fringes are averaged past a path difference of 40 µm, and not before" {

@@ -5,8 +5,9 @@ import io
 import ./chart
 import ./coating { Coating, Light, Repeat, most_layers }
 import ./colour { Exposure }
-import ./film { Film, Media }
+import ./film { Film }
 import ./layers { Layer, LayerList }
+import ./optics { Media }
 import ./quantities { Angle, Index, Thickness }
 import ./swatches { Count, Selection, Swatch, Sweep, ThicknessList, default_exposure, table_text }
 

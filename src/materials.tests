@@ -1,6 +1,7 @@
 // Films of real materials, for the tests to generate. The model divides by zero at exactly a
 // critical angle, which these indexes and angles never meet.
-import ./film { Film, Media }
+import ./film { Film }
+import ./optics { Media }
 import ./quantities { Index, Nanometres, Thickness }
 
 pub type IndexHundredths = Int where 100 <= it <= 400

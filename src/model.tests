@@ -2,7 +2,8 @@
 import math { pi, tau }
 import ./cie
 import ./coating { Coating, Light }
-import ./film { Film, Media }
+import ./film { Film }
+import ./optics { Media }
 import ./stack { Sheet }
 
 data Complex { re: F64, im: F64 = 0 }

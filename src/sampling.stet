@@ -1,13 +1,10 @@
 // Turns a reflectance with sharp lines into a spectrum, by sampling more finely where it has to.
-import ./spectrum { Reflectance, Spectrum, longest_wavelength, shortest_wavelength }
+import ./spectrum { FineWavelength, Reflectance, Spectrum, longest_wavelength, shortest_wavelength }
 
 // A line can be far narrower than any even sampling, and still show in a dark swatch. But however
 // narrow it is, it turns the transmitted wave's phase by π. So if `phase` counts whole turns too,
 // it gives away a line that's between two samples.
 pub data Sample { reflectance: Reflectance, phase: F64 }
-
-// In nanometres. It reaches one past each end of the spectrum.
-pub type FineWavelength = F64 where 379 <= it <= 781
 
 // These three were found by trial. A piece is halved if its phase turns by more radians than this,
 const widest_turn = 0.5

@@ -5,6 +5,11 @@ pub const shortest_wavelength = 380
 pub const longest_wavelength = 780
 
 pub type Wavelength = Int where shortest_wavelength <= it <= longest_wavelength
+
+// Where a sample may be taken: between whole nanometres, and up to one past each end.
+pub type FineWavelength = F64
+  where F64(shortest_wavelength - 1) <= it <= F64(longest_wavelength + 1)
+
 pub type Fraction = F64 where 0 <= it <= 1
 pub type Reflectance = Fraction
 

@@ -1,12 +1,12 @@
 // The optics of many clear layers, for one polarisation at one wavelength. Lengths are in
 // nanometres.
 import math { pi, tau }
-import ./film {
+import ./optics {
   Admittance, Crossing, Media, NormalSquared, Polarisation, Ratio, checked_ratio, reflected_share,
 }
 import ./quantities { Index, Length }
-import ./sampling { FineWavelength, Sample }
-import ./spectrum { Reflectance }
+import ./sampling { Sample }
+import ./spectrum { FineWavelength, Reflectance }
 
 // A layer whose thickness is known.
 pub data Sheet { index: Index, thickness: Length }
@@ -74,7 +74,7 @@ fn Wave.before(self, layer: TiltedSheet, wavelength: FineWavelength) -> Wave {
   claim never panics except [checked_ratio]
 
   vacuum_phase = tau * layer.thickness / wavelength
-  crossing = Crossing.of(layer.normal_squared, vacuum_phase)
+  crossing = Crossing.from_phase(layer.normal_squared, vacuum_phase)
   first = mix(crossing, @first, @second, layer.weight)
   second = mix(crossing, @second, @first, layer.normal_squared / layer.weight)
 

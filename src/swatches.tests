@@ -1,7 +1,7 @@
 import ./channels { expect_within_one_level }
-import ./film { Media }
 import ./materials { RealFilm, whole }
 import ./model
+import ./optics { Media }
 import ./quantities { Angle, Index }
 
 const soap = Film { index: 1.33 }

@@ -38,19 +38,6 @@ data Options {
   // film's reflection)
   exposure: Exposure?,
 }
-  where at is none or (from is none and to is none and steps is none),
-    "--at can't be used with --from, --to or --steps",
-    (from else default_range.from) <= (to else default_range.to), "--to is less than --from",
-    (1 + listed(layers).size) * repeat <= most_layers,
-    "--layers and --repeat make more than 100 layers, counting the film",
-    not Coating {
-      film: Film { index: film, media: Media { above, below, angle } },
-      layers: listed(layers),
-      repeat,
-    }.is_too_thick(selected(at, from, to, steps).thickest()),
-    "index × thickness adds up to more than 20,000 nm over the stack's layers",
-    light == :reflected or (exposure else 1) <= most_transmitted_exposure,
-    "--exposure can't be above 10,000 in transmitted light"
 
 Options is cli.Cli {
   out as "-o --out FILE",
@@ -67,21 +54,61 @@ Options is cli.Cli {
   exposure as "--exposure FACTOR"
 }
 
-fn listed(list: LayerList?) -> List<Layer> {
-  if list is some(given) { given.layers } else { [] }
+// What to draw and where, with the defaults filled in.
+data Request {
+  out: cli.File,
+  coating: Coating,
+  selection: Selection,
+  light: Light,
+  exposure: Exposure,
+  columns: Count,
+  size: Count,
+}
+
+// Each option has been checked by itself. This refuses those that don't make sense together.
+fn Options.request(self) -> Request {
+  claim if succeeds { are_valid(self) and is_requested(result, self) }
+
+  selection = @selection()
+  coating = @coating()
+  if coating.layer_count() > most_layers {
+    fail refusal("--layers and --repeat make more than 100 layers, counting the film")
+  }
+
+  if coating.is_too_thick(selection.thickest()) {
+    fail refusal("index × thickness adds up to more than 20,000 nm over the stack's layers")
+  }
+
+  exposure = @exposure else default_exposure(coating, @light)
+  if @light == :transmitted and exposure > most_transmitted_exposure {
+    fail refusal("--exposure can't be above 10,000 in transmitted light")
+  }
+
+  Request { out: @out, coating, selection, light: @light, exposure, columns: @columns, size: @size }
 }
 
 // The range's defaults are filled in here and not in Options, which has to know what was given.
-fn selected(at: ThicknessList?, from: Thickness?, to: Thickness?, steps: Count?) -> Selection {
-  require (from else default_range.from) <= (to else default_range.to)
+fn Options.selection(self) -> Selection {
+  if @at is some(list) {
+    if @from is none and @to is none and @steps is none { return :list(list) }
+    fail refusal("--at can't be used with --from, --to or --steps")
+  }
 
-  if at is some(list) { return :list(list) }
-  :range(Sweep {
-    from: from else default_range.from,
-    to: to else default_range.to,
-    steps: steps else default_range.steps,
-  })
+  from = @from else default_range.from
+  to = @to else default_range.to
+  if to < from { fail refusal("--to is less than --from") }
+  :range(Sweep { from, to, steps: @steps else default_range.steps })
 }
+
+fn Options.coating(self) -> Coating {
+  Coating {
+    film: Film { index: @film, media: Media { above: @above, below: @below, angle: @angle } },
+    layers: if @layers is some(list) { list.layers } else { [] },
+    repeat: @repeat,
+  }
+}
+
+fn refusal(message: LogLine) -> cli.Error { cli.invalid("thinfilm", message) }
 
 // Nothing is saved or printed until the command line has been found to make sense.
 claim before io.save_with(_, _, _) { is_request_valid() }
@@ -95,37 +122,43 @@ claim never uses files except [io.save_with]
 claim never uses Stdout except [io.write_stdout, cli.read, cli.report]
 
 spec fn is_request_valid() -> Bool {
-  any cli.read<Options>(_, _, _, _, _) returned options {
-    options.film >= 1
-      and options.above >= 1
-      and options.below >= 1
-      and (options.from else 0) <= (options.to else 1180)
-      and (options.at is none
-        or (options.from is none and options.to is none and options.steps is none))
-      and every layer in listed(options.layers) { layer.index >= 1 }
-      and (1 + listed(options.layers).size) * options.repeat <= 100
-      and (options.light == :reflected or (options.exposure else 1) <= 10_000)
-  }
+  any cli.read<Options>(_, _, _, _, _) returned options { are_valid(options) }
 }
 
-// The swatches were made once, for the coating, light, thicknesses and exposure that were asked
-// for.
-spec fn are_requested(swatches: [Swatch], options: Options) -> Bool {
-  any Selection.swatches(selection, coating, light, exposure) returned made {
-    made == swatches
-      and is_requested(selection, options)
-      and coating.film.media.above == options.above
-      and coating.film.index == options.film
-      and coating.film.media.below == options.below
-      and coating.film.media.angle == options.angle
-      and coating.layers == listed(options.layers)
-      and coating.repeat == options.repeat
-      and light == options.light
-      and exposure == (options.exposure else default_exposure(coating, light))
-  }
+spec fn are_valid(options: Options) -> Bool {
+  options.film >= 1
+    and options.above >= 1
+    and options.below >= 1
+    and (options.from else 0) <= (options.to else 1180)
+    and (options.at is none
+      or (options.from is none and options.to is none and options.steps is none))
+    and every layer in given_layers(options) { layer.index >= 1 }
+    and (1 + given_layers(options).size) * options.repeat <= 100
+    and (options.light == :reflected or (options.exposure else 1) <= 10_000)
 }
 
-spec fn is_requested(selection: Selection, options: Options) -> Bool {
+spec fn given_layers(options: Options) -> List<Layer> {
+  if options.layers is some(list) { list.layers } else { [] }
+}
+
+// Every part of the request is what the options asked for.
+spec fn is_requested(request: Request, options: Options) -> Bool {
+  coating = request.coating
+  request.out.path() == options.out.path()
+    and coating.film.index == options.film
+    and coating.film.media.above == options.above
+    and coating.film.media.below == options.below
+    and coating.film.media.angle == options.angle
+    and coating.layers == given_layers(options)
+    and coating.repeat == options.repeat
+    and is_selected(request.selection, options)
+    and request.light == options.light
+    and request.exposure == (options.exposure else default_exposure(coating, options.light))
+    and request.columns == options.columns
+    and request.size == options.size
+}
+
+spec fn is_selected(selection: Selection, options: Options) -> Bool {
   match selection {
     :list(list) => options.at == list
     :range(sweep) => options.at is none
@@ -135,21 +168,32 @@ spec fn is_requested(selection: Selection, options: Options) -> Bool {
   }
 }
 
-fn run(options: Options) {
+// The swatches were made for the request's thicknesses, coating, light and exposure.
+spec fn are_made_for(swatches: [Swatch], request: Request) -> Bool {
+  any Selection.swatches(selection, coating, light, exposure) returned made {
+    made == swatches
+      and selection == request.selection
+      and coating == request.coating
+      and light == request.light
+      and exposure == request.exposure
+  }
+}
+
+fn run(request: Request) {
   // The image and the table show the same swatches.
   claim Selection.swatches.calls.size == 1
   claim before chart.write(swatches, columns, size, _) {
-    are_requested(swatches, options) and columns == options.columns and size == options.size
+    are_made_for(swatches, request) and columns == request.columns and size == request.size
   }
 
   claim if succeeds {
     any table_text(swatches) returned text {
-      are_requested(swatches, options) and io.printed() == text
+      are_made_for(swatches, request) and io.printed() == text
     }
   }
 
   // The table is only printed once the whole image has been saved where it was asked for.
-  claim before io.save_with(path, _, _) { path == options.out.path() }
+  claim before io.save_with(path, _, _) { path == request.out.path() }
   claim before io.write_stdout(_) {
     chart.write.calls.size == 1 and chart.write returned _ and io.save_with returned _
   }
@@ -157,16 +201,8 @@ fn run(options: Options) {
   // It succeeds if both have been written, and only then.
   claim succeeds == (io.save_with returned _ and io.write_stdout returned _)
 
-  film = Film {
-    index: options.film,
-    media: Media { above: options.above, below: options.below, angle: options.angle },
-  }
-
-  coating = Coating { film, layers: listed(options.layers), repeat: options.repeat }
-  selection = selected(options.at, options.from, options.to, options.steps)
-  exposure = options.exposure else default_exposure(coating, options.light)
-  swatches = selection.swatches(coating, options.light, exposure)
-  io.save_with(options.out.path(), add => chart.write(swatches, options.columns, options.size, add))
+  swatches = request.selection.swatches(request.coating, request.light, request.exposure)
+  io.save_with(request.out.path(), add => chart.write(swatches, request.columns, request.size, add))
   io.write_stdout(table_text(swatches))
 }
 
@@ -176,15 +212,16 @@ fn main() -> u8 {
   claim io.save_with.calls.size <= 1 and io.write_stdout.calls.size <= 1
 
   // A request that's accepted is carried out as it was read, and only succeeds if all of it does.
-  claim before run(options) {
-    any cli.read<Options>(_, _, _, _, _) returned asked { identical(asked, options) }
+  claim before run(request) {
+    any cli.read<Options>(_, _, _, _, _) returned options { is_requested(request, options) }
   }
 
-  claim if cli.read<Options>(_, _, _, _, _) returned _ {
+  claim after cli.read<Options>(_, _, _, _, _) returned _ { Options.request called }
+  claim if Options.request returned _ {
     run.calls.size == 1 and result == if run returned _ { 0 } else { 1 }
   }
 
-  options = cli.read<Options>("thinfilm") catch e { return cli.report(e) }
-  run(options) catch e { return io.report(1, "thinfilm: {e}") }
+  request = cli.read<Options>("thinfilm").request() catch e { return cli.report(e) }
+  run(request) catch e { return io.report(1, "thinfilm: {e}") }
   0
 }

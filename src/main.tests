@@ -15,59 +15,42 @@ fn with_tool(scene: fn()) {
 
 fn run_chart(arguments: Str) -> CommandResult { run_command("--out chart.ppm {arguments}") }
 
-test "the table gives each thickness and its colour" with scenarios {
+// The request is accepted, and these are all of the table's rows, without their padding.
+fn expect_table(arguments: Str, rows: [Text]) {
+  var expected = "thickness_nm  colour\n"
+  for row in rows { expected.add("{row.pad_start(21)}\n") }
   with_tool(() => {
-    expected = """
-      thickness_nm  colour
-             0.000  #000000
-           100.000  #4c4f4b
-           200.000  #26002c
-           300.000  #3a4f33
-
-      """
-    expect run_chart("--film 1.33 --to 300 --steps 4 --exposure 1")
-      == CommandResult { stdout: expected }
+    expect run_chart(arguments) == CommandResult { stdout: expected }
   })
+}
+
+test "the table gives each thickness and its colour" with scenarios {
+  expect_table("--film 1.33 --to 300 --steps 4 --exposure 1", [
+    "0.000  #000000",
+    "100.000  #4c4f4b",
+    "200.000  #26002c",
+    "300.000  #3a4f33",
+  ])
 }
 
 test "the media and the angle reach the colours" with scenarios {
-  with_tool(() => {
-    expected = """
-      thickness_nm  colour
-           150.000  #006889
-           250.000  #4e3287
-
-      """
-    film = "--film 2.4 --above 1.33 --below 1.5 --angle 40 --exposure 1"
-    expect run_chart("{film} --from 150 --to 250 --steps 2") == CommandResult { stdout: expected }
-  })
+  film = "--film 2.4 --above 1.33 --below 1.5 --angle 40 --exposure 1"
+  expect_table("{film} --from 150 --to 250 --steps 2", ["150.000  #006889", "250.000  #4e3287"])
 }
 
 test "with no exposure given, the chart is brightened" with scenarios {
-  with_tool(() => {
-    expected = """
-      thickness_nm  colour
-           100.000  #f8fff6
-           300.000  #c4ffaf
-
-      """
-    expect run_chart("--film 1.33 --from 100 --to 300 --steps 2")
-      == CommandResult { stdout: expected }
-  })
+  expect_table("--film 1.33 --from 100 --to 300 --steps 2", [
+    "100.000  #f8fff6",
+    "300.000  #c4ffaf",
+  ])
 }
 
 test "a coating on silicon at a steep angle is brightened just as far" with scenarios {
-  with_tool(() => {
-    expected = """
-      thickness_nm  colour
-             0.000  #fafafa
-           100.000  #f4dfb7
-           200.000  #dcfafe
-
-      """
-    expect run_chart("--film 1.38 --below 3.5 --angle 73 --to 200 --steps 3")
-      == CommandResult { stdout: expected }
-  })
+  expect_table("--film 1.38 --below 3.5 --angle 73 --to 200 --steps 3", [
+    "0.000  #fafafa",
+    "100.000  #f4dfb7",
+    "200.000  #dcfafe",
+  ])
 }
 
 // A soap film, from 0 to 1,180 nm in steps of 20. At 580 nm, the separate program has a blue of
@@ -82,14 +65,8 @@ const soap_chart = """
   """
 
 test "the default chart has a soap film's colours" with scenarios {
-  with_tool(() => {
-    var expected = "thickness_nm  colour\n"
-    for step, code in soap_chart.words().list() {
-      expected.add("{"{20 * step}".pad_start(8)}.000  {code}\n")
-    }
-
-    expect run_chart("--film 1.33 --size 1") == CommandResult { stdout: expected }
-  })
+  codes = soap_chart.words().list()
+  expect_table("--film 1.33 --size 1", List.filled_by(60, at => "{20 * at}.000  {codes[at]}"))
 }
 
 table Refusal  | arguments: Str                   | message: Str {
@@ -125,73 +102,73 @@ test "a bad request is refused before anything is written" with scenarios {
   expect_refused(refusal.arguments, refusal.message)
 }
 
-// The request is accepted, and these are the table's colour codes.
-fn expect_codes(arguments: Str, codes: Str) {
-  with_tool(() => {
-    outcome = run_chart("{arguments} --size 1")
-    expect outcome.exit_code == 0
-    expect outcome.stdout.lines()[1..].map(line => line.last_bytes(7)).join(" ") == codes
-  })
-}
-
 test "a repeated film is a thicker one, and is only brightened if that's asked for" with scenarios {
-  expect_codes("--film 1.33 --repeat 2 --to 150 --steps 4", "#000000 #4c4f4b #26002c #3a4f33")
-  expect_codes("--film 1.33 --repeat 100 --from 1 --steps 1", "#4c4f4b")
-  expect_codes("--film 1.33 --repeat 2 --from 50 --steps 1 --exposure 12.968", "#f8fff6")
-  expect_codes("--film 1.33 --repeat 1 --from 100 --steps 1", "#f8fff6")
+  expect_table("--film 1.33 --repeat 2 --to 150 --steps 4", [
+    "0.000  #000000",
+    "50.000  #4c4f4b",
+    "100.000  #26002c",
+    "150.000  #3a4f33",
+  ])
+  expect_table("--film 1.33 --repeat 100 --from 1 --steps 1", ["1.000  #4c4f4b"])
+  expect_table("--film 1.33 --repeat 2 --from 50 --steps 1 --exposure 12.968", ["50.000  #f8fff6"])
+  expect_table("--film 1.33 --repeat 1 --from 100 --steps 1", ["100.000  #f8fff6"])
 }
 
 const too_thick = "index × thickness adds up to more than 20,000 nm over the stack's layers"
 
 test "a stack is refused just past 20,000 nm, but a single film isn't" with scenarios {
-  expect_codes("--film 1.25 --repeat 100 --from 160 --steps 1", "#2b2b2b")
+  expect_table("--film 1.25 --repeat 100 --from 160 --steps 1", ["160.000  #2b2b2b"])
   expect_refused("--film 1.25 --repeat 100 --from 160.001 --steps 1", too_thick)
   expect_refused("--film 1.25 --repeat 100 --to 160.001 --steps 2", too_thick)
-  expect_codes("--film 1.25 --repeat 1 --from 1e6 --to 1e6 --steps 1 --exposure 1", "#2b2b2b")
+  expect_table("--film 1.25 --repeat 1 --from 1e6 --to 1e6 --steps 1 --exposure 1", [
+    "1000000.000  #2b2b2b",
+  ])
 }
 
 const dichroic = "--film 2.3 --layers 1.46:1.6x --repeat 8 --below 1.52"
 
 test "dichroic glass reflects a strong colour" with scenarios {
-  with_tool(() => {
-    expected = """
-      thickness_nm  colour
-            60.000  #f7ff91
-            65.000  #fff055
-            70.000  #ffb64e
-
-      """
-    expect run_chart("{dichroic} --from 60 --to 70 --steps 3") == CommandResult { stdout: expected }
-  })
+  expect_table("{dichroic} --from 60 --to 70 --steps 3", [
+    "60.000  #f7ff91",
+    "65.000  #fff055",
+    "70.000  #ffb64e",
+  ])
 }
 
 test "and passes another" with scenarios {
   range = "--from 50 --to 80 --steps 4"
-  expect_codes(
-    "{dichroic} --angle 45 --light transmitted {range}",
-    "#f6d100 #c6007f #0055f2 #00def5",
-  )
+  expect_table("{dichroic} --angle 45 --light transmitted {range}", [
+    "50.000  #f6d100",
+    "60.000  #c6007f",
+    "70.000  #0055f2",
+    "80.000  #00def5",
+  ])
 }
 
 test "a single film is only brightened in reflected light" with scenarios {
-  expect_codes("--film 1.33 --light transmitted --to 300 --steps 3", "#ffffff #f7fafe #faf6fb")
-  expect_codes("--film 1.33 --light transmitted --exposure 0.2 --steps 1", "#7c7c7c")
-  expect_codes("--film 1.33 --light reflected --from 100 --steps 1", "#f8fff6")
+  expect_table("--film 1.33 --light transmitted --to 300 --steps 3", [
+    "0.000  #ffffff",
+    "150.000  #f7fafe",
+    "300.000  #faf6fb",
+  ])
+  expect_table("--film 1.33 --light transmitted --exposure 0.2 --steps 1", ["0.000  #7c7c7c"])
+  expect_table("--film 1.33 --light reflected --from 100 --steps 1", ["100.000  #f8fff6"])
 }
 
 test "a single film's two colours are complementary" with scenarios {
-  expect_codes("--film 2.3 --at 700 --exposure 1", "#9b8989")
-  expect_codes("--film 2.3 --at 700 --exposure 1 --light transmitted", "#d6e1e1")
+  expect_table("--film 2.3 --at 700 --exposure 1", ["700.000  #9b8989"])
+  expect_table("--film 2.3 --at 700 --exposure 1 --light transmitted", ["700.000  #d6e1e1"])
 }
 
 test "where no light gets through, it's black at any exposure that's accepted" with scenarios {
-  coating = each(
-    "--film 1.33",
-    "--film 2.3 --layers 1.46:1.6x --repeat 3",
-    "--film 1 --below 2 --from 1e5 --to 1e6",
+  (coating, first, last) = each(
+    ("--film 1.33", 0, 1180),
+    ("--film 2.3 --layers 1.46:1.6x --repeat 3", 0, 1180),
+    ("--film 1 --below 2 --from 1e5 --to 1e6", 100_000, 1_000_000),
   )
+
   view = "--above 1.5 --angle 60 --light transmitted --exposure {each("1e-300", "1", "10000")}"
-  expect_codes("{coating} {view} --steps 2", "#000000 #000000")
+  expect_table("{coating} {view} --steps 2", ["{first}.000  #000000", "{last}.000  #000000"])
 }
 
 const too_bright = "--exposure can't be above 10,000 in transmitted light"
@@ -208,8 +185,8 @@ test "transmitted light that's too dim to work out is refused, and not brightene
 
 test "transmitted light may be brightened 10,000 times" with scenarios {
   request = "{two_gaps} --light transmitted --at 600,650,750 --exposure {each("10000", "1e4")}"
-  expect_codes(request, "#ff9a00 #b56500 #502800")
-  expect_codes("--film 1.33 --light transmitted --exposure 10000 --steps 1", "#ffffff")
+  expect_table(request, ["600.000  #ff9a00", "650.000  #b56500", "750.000  #502800"])
+  expect_table("--film 1.33 --light transmitted --exposure 10000 --steps 1", ["0.000  #ffffff"])
 }
 
 test "but no more, for a film or a stack, and a range or a list" with scenarios {
@@ -220,11 +197,17 @@ test "but no more, for a film or a stack, and a range or a list" with scenarios 
 }
 
 test "reflected light may be brightened any number of times" with scenarios {
-  expect_codes("--film 1.0001 --exposure 5e7 --from 100 --to 300 --steps 2", "#9eadba #003fa8")
-  expect_codes("--film 1.33 --exposure 1e300 --at 0,100", "#000000 #ffffff")
+  expect_table("--film 1.0001 --exposure 5e7 --from 100 --to 300 --steps 2", [
+    "100.000  #9eadba",
+    "300.000  #003fa8",
+  ])
+  expect_table("--film 1.33 --exposure 1e300 --at 0,100", ["0.000  #000000", "100.000  #ffffff"])
 
   faint = "--film 1.5001 --layers 1.5:1x --repeat 2 --above 1.5 --below 1.5"
-  expect_codes("{faint} --light reflected --exposure 1e7 --at 200,300", "#100c3d #7d4200")
+  expect_table("{faint} --light reflected --exposure 1e7 --at 200,300", [
+    "200.000  #100c3d",
+    "300.000  #7d4200",
+  ])
 }
 
 // The one swatch is within a level of its true colour, unless the exposure is refused.
@@ -277,12 +260,16 @@ test "nor is light that only gets through in narrow lines" (
 
 test "fixed and multiple thicknesses mix, at an angle and an exposure" with scenarios {
   stack = "--film 1.38 --layers 2.1:120,1.7:0.5x --below 1.52 --angle 30 --exposure 4"
-  expect_codes("{stack} --from 50 --to 200 --steps 3", "#69529a #34336b #b6b483")
+  expect_table("{stack} --from 50 --to 200 --steps 3", [
+    "50.000  #69529a",
+    "125.000  #34336b",
+    "200.000  #b6b483",
+  ])
 }
 
 test "the limit on thickness is for the thickest swatch that's shown" with scenarios {
   stack = "--film 2.5 --layers 1.5:13000 --from 200"
-  expect_codes("{stack} --steps 1", "#b26d82")
+  expect_table("{stack} --steps 1", ["200.000  #b26d82"])
   expect_refused("{stack} --to 200.001 --steps 2", too_thick)
 }
 
@@ -290,13 +277,13 @@ test "the limit counts multiples and layers of no thickness" with scenarios {
   expect_refused("--film 1 --layers 2:1000x --to 10", too_thick)
   expect_refused("--film 2 --layers 1:0 --to 10000.001", too_thick)
   expect_refused("--film 1e6 --layers 1e6:9e15x --to 9e15", too_thick)
-  expect_codes("--film 1 --layers 1e6:9e15x --steps 1", "#000000")
+  expect_table("--film 1 --layers 1e6:9e15x --steps 1", ["0.000  #000000"])
 }
 
 test "there may be 100 layers in all, and no more" with scenarios {
   too_many = "--layers and --repeat make more than 100 layers, counting the film"
-  expect_codes("--film 1 --layers 1:1x --repeat 50 --steps 1", "#000000")
-  expect_codes("--film 1 --layers 1:0{",1:0".repeat(98)} --steps 1", "#000000")
+  expect_table("--film 1 --layers 1:1x --repeat 50 --steps 1", ["0.000  #000000"])
+  expect_table("--film 1 --layers 1:0{",1:0".repeat(98)} --steps 1", ["0.000  #000000"])
   expect_refused("--film 2.3 --layers 1.46:1x --repeat 51 --to 10 --steps 2", too_many)
   expect_refused("--film 1 --layers 1:0{",1:0".repeat(99)} --steps 1", too_many)
 }
@@ -309,60 +296,51 @@ test "a bad list of layers is refused before anything is written" with scenarios
 }
 
 test "an index of exactly one, and a range with no length, are accepted" with scenarios {
-  with_tool(() => {
-    expect run_chart("--film 1 --from 7 --to 7 --steps 1")
-      == CommandResult { stdout: "thickness_nm  colour\n       7.000  #000000\n" }
-  })
-}
-
-// The request is accepted, and these are the table's thicknesses and colour codes.
-fn expect_rows(arguments: Str, rows: [(Str, Str)]) {
-  var expected = "thickness_nm  colour\n"
-  for (thickness, code) in rows { expected.add("{thickness.pad_start(12)}  {code}\n") }
-  with_tool(() => {
-    expect run_chart(arguments) == CommandResult { stdout: expected }
-  })
+  expect_table("--film 1 --from 7 --to 7 --steps 1", ["7.000  #000000"])
 }
 
 test "listed thicknesses are shown thinnest first, however they're written" with scenarios {
   list = each("0,100,300,1500.25", "1500.25,300,100,0", "3e2,0,1500.2500,100.0")
-  expect_rows("--film 1.33 --at {list}", [
-    ("0.000", "#000000"),
-    ("100.000", "#f8fff6"),
-    ("300.000", "#c4ffaf"),
-    ("1500.250", "#c8bcbc"),
+  expect_table("--film 1.33 --at {list}", [
+    "0.000  #000000",
+    "100.000  #f8fff6",
+    "300.000  #c4ffaf",
+    "1500.250  #c8bcbc",
   ])
 }
 
 test "a list works for a stack in transmitted light" with scenarios {
-  expect_rows("{dichroic} --light transmitted --at 50,57.5,70", [
-    ("50.000", "#fe8300"),
-    ("57.500", "#7f00b8"),
-    ("70.000", "#00c1f6"),
+  expect_table("{dichroic} --light transmitted --at 50,57.5,70", [
+    "50.000  #fe8300",
+    "57.500  #7f00b8",
+    "70.000  #00c1f6",
   ])
 }
 
 test "a thickness that's listed twice is shown twice" with scenarios {
   list = each("120,120,410", "120,410,120")
-  expect_rows("--film 1.47 --below 1.33 --angle 30 --exposure 8 --columns 2 --at {list}", [
-    ("120.000", "#b7b09a"),
-    ("120.000", "#b7b09a"),
-    ("410.000", "#807db5"),
+  expect_table("--film 1.47 --below 1.33 --angle 30 --exposure 8 --columns 2 --at {list}", [
+    "120.000  #b7b09a",
+    "120.000  #b7b09a",
+    "410.000  #807db5",
   ])
 }
 
 test "the limit on thickness is for the thickest that's listed, wherever it comes" with scenarios {
   stack = "--film 2.5 --layers 1.5:13000"
-  expect_rows("{stack} --at 200", [("200.000", "#b26d82")])
+  expect_table("{stack} --at 200", ["200.000  #b26d82"])
   expect_refused("{stack} --at {each("100,200.001", "200.001,100", "0,200.001,100")}", too_thick)
 }
 
 test "a single film may be listed at any thickness" with scenarios {
-  expect_codes("--film 1.25 --exposure 1 --at 9e15,1e6", "#2b2b2b #2b2b2b")
+  expect_table("--film 1.25 --exposure 1 --at 9e15,1e6", [
+    "1000000.000  #2b2b2b",
+    "9000000000000000.000  #2b2b2b",
+  ])
 }
 
 test "a second list replaces the first" with scenarios {
-  expect_rows("--film 2.5 --layers 1.5:13000 --at 100,900 --at 200", [("200.000", "#b26d82")])
+  expect_table("--film 2.5 --layers 1.5:13000 --at 100,900 --at 200", ["200.000  #b26d82"])
 }
 
 test "a bad list of thicknesses is refused before anything is written" with scenarios {

@@ -210,52 +210,75 @@ test "reflected light may be brightened any number of times" with scenarios {
   ])
 }
 
-// The one swatch is within a level of its true colour, unless the exposure is refused.
-fn expect_true_or_refused(arguments: Str, true_levels: fn() -> List<F64>) {
+// The request is accepted, and its one swatch is within a level of these.
+fn expect_swatch_near(arguments: Str, true_levels: [F64]) {
   with_tool(() => {
-    outcome = run_chart("{arguments} --light transmitted --size 1")
-    if outcome.exit_code == 2 and outcome.stderr.contains(too_bright) { return }
-
+    outcome = run_chart("{arguments} --size 1")
     expect outcome.exit_code == 0
     code = codec.from_hex(outcome.stdout.trim().last_bytes(6)) else panic("no colour code")
-    expect_within_one_level(Colour { red: code[0], green: code[1], blue: code[2] }, true_levels())
+    expect_within_one_level(Colour { red: code[0], green: code[1], blue: code[2] }, true_levels)
   })
 }
 
-type Decades = Int where 0 <= it <= 18
-type ExtraNanometres = Int where 0 <= it <= 300
+// Each 130 nm of this gap lets through about a tenth as much, so the swatch stays in sight at an
+// exposure of 10 to the power of `decades`.
+fn gap_thickness(decades: Int, extra: ExtraNanometres) -> Int { 130 * decades + 100 + extra }
 
-// Each 130 nm of this gap lets through about a tenth as much, so the swatch stays in sight.
-test "light that tunnels is never brightened to a false colour" (
-  decades: Decades,
+fn gap_request(decades: Int, extra: ExtraNanometres) -> Text {
+  "--film 1 --above 1.5 --below 1.5 --angle 60 --at {gap_thickness(decades, extra)} "
+    + "--light transmitted --exposure 1e{decades}"
+}
+
+// Ten times nearer to edge-on, a film's lines are a tenth as wide, so ten times the exposure gives
+// the same colour. That lets the model stay at 89.99°, where its samples can follow them.
+fn edge_on_request(decades: Int, index: EdgeOnHundredths, thickness: EdgeOnNanometres) -> Text {
+  "--film {index_of(index)} --angle {90 - 0.01 / 10.0.powi(decades - 2)} --at {thickness} "
+    + "--light transmitted --exposure 1e{decades}"
+}
+
+type ExtraNanometres = Int where 0 <= it <= 300
+type EdgeOnHundredths = Int where 130 <= it <= 200
+type EdgeOnNanometres = Int where 500 <= it <= 2500
+type AcceptedDecades = Int where 0 <= it <= 4
+type RefusedDecades = Int where 5 <= it <= 18
+
+test "light that tunnels has its true colour, at any exposure that's accepted" (
+  decades: AcceptedDecades,
   extra: ExtraNanometres,
 ) with scenarios {
   gap = Coating { film: Film { index: 1, media: Media { above: 1.5, below: 1.5, angle: 60 } } }
-  thickness = 130 * decades + 100 + extra
-  expect_true_or_refused(
-    "--film 1 --above 1.5 --below 1.5 --angle 60 --at {thickness} --exposure 1e{decades}",
-    () => model.coating_levels(gap, F64(thickness), :transmitted, 2, exposure: 10.0.powi(decades)),
-  )
+  thickness = F64(gap_thickness(decades, extra))
+  expected = model.coating_levels(gap, thickness, :transmitted, 2, exposure: 10.0.powi(decades))
+  expect_swatch_near(gap_request(decades, extra), expected)
 }
 
-type FewDecades = Int where 0 <= it <= 9
-type EdgeOnHundredths = Int where 130 <= it <= 200
-type EdgeOnNanometres = Int where 500 <= it <= 2500
-
-// Ten times nearer to edge-on, a film's lines are a tenth as wide, so ten times the exposure gives
-// the same colour. That lets the model stay where its samples can follow them.
-test "nor is light that only gets through in narrow lines" (
-  decades: FewDecades,
+test "light in narrow lines has its true colour, at any exposure that's accepted" (
   index: EdgeOnHundredths,
   thickness: EdgeOnNanometres,
 ) with scenarios {
   set_time_limit(120s)
-  film = Film { index: index_of(index), media: Media { angle: 89.99 } }
-  angle = 90 - 0.01 / 10.0.powi(decades)
-  expect_true_or_refused(
-    "--film {film.index} --angle {angle} --at {thickness} --exposure 1e{decades + 2}",
-    () => model.coating_levels(Coating { film }, F64(thickness), :transmitted, 1000, exposure: 100),
-  )
+  coating = Coating { film: Film { index: index_of(index), media: Media { angle: 89.99 } } }
+  expected = model.coating_levels(coating, F64(thickness), :transmitted, 1000, exposure: 100)
+  for decades in 2..=4 {
+    expect_swatch_near(edge_on_request(decades, index, thickness), expected)
+  }
+}
+
+// The limit is there for the requests in these two tests. Without it, some get false colours.
+test "light that tunnels is refused at any exposure past the limit" (
+  decades: RefusedDecades,
+  extra: ExtraNanometres,
+) with scenarios {
+  expect_refused(gap_request(decades, extra), too_bright)
+}
+
+test "light in narrow lines is refused at any exposure past the limit" (
+  index: EdgeOnHundredths,
+  thickness: EdgeOnNanometres,
+) with scenarios {
+  for decades in 5..=11 {
+    expect_refused(edge_on_request(decades, index, thickness), too_bright)
+  }
 }
 
 test "fixed and multiple thicknesses mix, at an angle and an exposure" with scenarios {

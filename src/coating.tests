@@ -46,20 +46,20 @@ test "dichroic glass has its true colour" {
   expect_true_in_both_lights(dichroic, each(45, 80), samples: 50)
 }
 
-test "so does a single film whose lines are narrow" {
+test "a single film whose lines are narrow has its true colour" {
   film = Film { index: each(1.33, 4), media: Media { angle: each(85, 89.7) } }
   expect_true_in_both_lights(Coating { film }, each(507.084, 4921.433), samples: 2000)
 }
 
 // Air gaps that light has to tunnel through, so that it only gets through in narrow lines.
-test "so do cavities between prisms, whose lines come in clusters" {
+test "cavities between prisms, whose lines come in clusters, have their true colour" {
   set_time_limit(120s)
   prisms = Film { index: 1, media: Media { above: 1.7, below: 1.7, angle: 55 } }
   cavities = Coating { film: prisms, layers: [fixed(2, 1100)], repeat: each(2, 3, 8) }
   expect_true_in_both_lights(cavities, each(200, 330), samples: 1000)
 }
 
-test "a thick single film is a flat grey in transmitted light too" {
+test "a thick single film is a flat grey in transmitted light" {
   pane = Coating { film: Film { index: 1.5 } }
   spectrum = pane.spectrum(each(13_333.334, 3_000_000), :transmitted)
   expect spectrum.at(each(380, 555, 780)).is_near(0.96 / 1.04, 1e-12)
@@ -140,7 +140,10 @@ test "a single film's two colours add up to white, right up to the fade" {
   }
 }
 
-test "so do those of any film of real materials" (real: RealFilm, share: Thousandths) {
+test "the two colours of any film of real materials add up to white" (
+  real: RealFilm,
+  share: Thousandths,
+) {
   film = real.film()
   expect Coating { film }.adds_up_to_white(toward_fade(film, share))
   expect Coating { film }.adds_up_to_white(toward_fade(film, 1000 - share))
@@ -192,7 +195,7 @@ test "adding a layer of no thickness keeps the colour" (real: RealCoating, index
 }
 
 // A single film is sampled another way, and is averaged just past the thickest that a stack may be.
-test "so does making a stack of a thick single film" {
+test "making a stack of a thick single film keeps the colour" {
   film = Film {
     index: each(1.25, 4, 100),
     media: Media { above: each(1, 1.33), below: each(1, 1.52), angle: each(0, 48, 85, 89.7) },

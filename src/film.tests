@@ -114,7 +114,7 @@ test "a pane of glass reflects the textbook 2R / (1 + R)" {
   expect pane.at(each(380, 555, 780)).is_near(0.08 / 1.04, 1e-12)
 }
 
-test "the average is that of many fringes" {
+test "a thick film's average reflectance is that of many fringes" {
   film = Film { index: each(1.33, 2.4), media: Media { below: each(1, 1.5), angle: each(0, 70) } }
   samples = List.filled_by(20_000, at => film.reflectance(Nanometres.units(at * 7001), 550))
   expect film.average_reflectance().is_near(samples.sum() / 20_000, 1e-3)
@@ -142,7 +142,7 @@ test "nothing is brighter than the peak" (
   expect film.reflectance(thickness, F64(wavelength)) <= film.peak_reflectance() + 1e-12
 }
 
-test "matches Airy's formula" {
+test "a film's reflectance matches Airy's formula" {
   film = Film {
     index: each(1, 1.47, 2.4),
     media: Media {

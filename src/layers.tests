@@ -1,4 +1,4 @@
-test "a list is read in order, with both kinds of thickness" {
+test "a list of layers is read in order, with both kinds of thickness" {
   expect LayerList.read("1.46:1.6x,2.1:120,1:0,1000000:0.001x") == LayerList {
     layers: [
       Layer { index: 1.46, depth: :times_film(1.6) },
@@ -9,7 +9,7 @@ test "a list is read in order, with both kinds of thickness" {
   }
 }
 
-test "a list that's empty or malformed isn't read" {
+test "a list of layers isn't read if it's empty or malformed" {
   text = each(
     "",
     ",",
@@ -31,7 +31,7 @@ test "a list that's empty or malformed isn't read" {
   expect LayerList.read(text) is none
 }
 
-test "nor is one with a number out of range, in any place" {
+test "a list of layers isn't read if any number is out of range" {
   layer = each(
     "0.999:5",
     "-2:5",
@@ -47,7 +47,7 @@ test "nor is one with a number out of range, in any place" {
   expect LayerList.read(each("{layer}", "{layer},2:5", "2:5,{layer}")) is none
 }
 
-test "any list reads back as it's written" (first: Layer, rest: List<Layer>) {
+test "any list of layers reads back as it's written" (first: Layer, rest: List<Layer>) {
   list = LayerList { layers: [first] + rest }
   expect LayerList.read("{list}") == list
 }

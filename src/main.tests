@@ -45,7 +45,7 @@ test "with no exposure given, the chart is brightened" with scenarios {
   ])
 }
 
-test "a coating on silicon at a steep angle is brightened just as far" with scenarios {
+test "a coating on silicon at a steep angle is brightened until its peak is white" with scenarios {
   expect_table("--film 1.38 --below 3.5 --angle 73 --to 200 --steps 3", [
     "0.000  #fafafa",
     "100.000  #f4dfb7",
@@ -135,7 +135,7 @@ test "dichroic glass reflects a strong colour" with scenarios {
   ])
 }
 
-test "and passes another" with scenarios {
+test "dichroic glass passes a strong colour" with scenarios {
   range = "--from 50 --to 80 --steps 4"
   expect_table("{dichroic} --angle 45 --light transmitted {range}", [
     "50.000  #f6d100",
@@ -160,7 +160,7 @@ test "a single film's two colours are complementary" with scenarios {
   expect_table("--film 2.3 --at 700 --exposure 1 --light transmitted", ["700.000  #d6e1e1"])
 }
 
-test "where no light gets through, it's black at any exposure that's accepted" with scenarios {
+test "where no light gets through, the swatch is black at any accepted exposure" with scenarios {
   (coating, first, last) = each(
     ("--film 1.33", 0, 1180),
     ("--film 2.3 --layers 1.46:1.6x --repeat 3", 0, 1180),
@@ -189,7 +189,7 @@ test "transmitted light may be brightened 10,000 times" with scenarios {
   expect_table("--film 1.33 --light transmitted --exposure 10000 --steps 1", ["0.000  #ffffff"])
 }
 
-test "but no more, for a film or a stack, and a range or a list" with scenarios {
+test "transmitted light is refused just past 10,000, for any coating or selection" with scenarios {
   coating = each("--film 1.33", dichroic)
   thicknesses = each("--to 300 --steps 2", "--at 100,200")
   exposure = each("10000.001", "10000.000000000002", "1e300")
@@ -296,7 +296,7 @@ test "the limit on thickness is for the thickest swatch that's shown" with scena
   expect_refused("{stack} --to 200.001 --steps 2", too_thick)
 }
 
-test "the limit counts multiples and layers of no thickness" with scenarios {
+test "the limit on thickness counts multiples and layers of no thickness" with scenarios {
   expect_refused("--film 1 --layers 2:1000x --to 10", too_thick)
   expect_refused("--film 2 --layers 1:0 --to 10000.001", too_thick)
   expect_refused("--film 1e6 --layers 1e6:9e15x --to 9e15", too_thick)
@@ -362,7 +362,7 @@ test "a single film may be listed at any thickness" with scenarios {
   ])
 }
 
-test "a second list replaces the first" with scenarios {
+test "a second --at replaces the first" with scenarios {
   expect_table("--film 2.5 --layers 1.5:13000 --at 100,900 --at 200", ["200.000  #b26d82"])
 }
 
@@ -451,11 +451,11 @@ test "the image has a swatch for each step, in the table's order" (
   })
 }
 
-test "so does the default chart" with scenarios {
+test "the default chart's image has a swatch for each row of its table" with scenarios {
   with_tool(() => expect_image_matches_table("", steps: 60, size: 80))
 }
 
-test "so do charts with many rows or many columns" with scenarios {
+test "an image with many rows or many columns matches its table" with scenarios {
   columns = each(1, 17, 299, 1000)
   with_tool(() => {
     expect_image_matches_table("--steps 300 --columns {columns} --size 2", steps: 300, size: 2)

@@ -35,7 +35,7 @@ test "one sheet reflects as a film does" {
   expect reflectance(media, [Sheet { index, thickness: 280 }], 555).is_near(expected, 1e-9)
 }
 
-test "unlike layers match the model, in their order, and it loses no light" {
+test "unlike layers match the model, in their order, and lose no light" {
   media = Media { ..on_glass, above: each(1, 1.6, 3), angle: each(0, 25, 50, 85) }
   sheets = [
     Sheet { index: 2.3, thickness: 60 },

@@ -15,7 +15,7 @@ test "steps are evenly spaced, and include both ends" {
   expect thicknesses(Sweep { from: 0, to: 1, steps: 4 }) == [0, 0.333, 0.667, 1]
 }
 
-test "a single step is the start" {
+test "a single step shows the start of the range" {
   expect thicknesses(Sweep { from: 100, to: 400, steps: 1 }) == [100]
 }
 
@@ -28,18 +28,21 @@ test "the longest range with the most steps doesn't overflow" {
   expect sweep.thickness_at(999_999_999) == sweep.to
 }
 
-test "a list is read as it's written, and each entry as --from is" {
+test "a list of thicknesses is read as it's written, and each entry as --from is" {
   expect ThicknessList.read("0") == ThicknessList { thicknesses: [0] }
   expect ThicknessList.read("1500.25,0.001,1e2,1.5000,100")
     == ThicknessList { thicknesses: [1500.25, 0.001, 100, 1.5, 100] }
 }
 
-test "a list isn't read if any entry is empty, malformed or out of range" {
+test "a list of thicknesses isn't read if any entry is empty, malformed or out of range" {
   entry = each("", " 5", "5 ", "5;6", "5x", "5nm", "nan", "inf", "-0.001", "0.0001", "1e30")
   expect ThicknessList.read(each("{entry}", "{entry},5", "5,{entry}", "5,{entry},6")) is none
 }
 
-test "any list reads back as it's written" (first: Thickness, rest: List<Thickness>) {
+test "any list of thicknesses reads back as it's written" (
+  first: Thickness,
+  rest: List<Thickness>,
+) {
   list = ThicknessList { thicknesses: [first] + rest }
   expect ThicknessList.read("{list}") == list
 }
@@ -70,7 +73,7 @@ test "a soap film goes through Newton's colours" {
   expect min(yellow.red, yellow.green) > 2 * Int(yellow.blue)
 }
 
-test "a very faint film is brightened too" {
+test "a very faint film is brightened to white" {
   faint = Film { index: 1.0001 }
   expect natural_colour(faint, 133) is Colour { red: 235..=255, green: 235..=255, blue: 235..=255 }
 }
@@ -96,7 +99,7 @@ test "a soap film has its true colour, from the first fringe until it's grey" {
   expect_true_reflection(soap, Nanometres.units(each(0..40).pow(2) * 11_000))
 }
 
-test "so do oil on water, a glaze at a slant, and a gap between prisms" {
+test "oil on water, a glaze at a slant, and a gap between prisms have their true colours" {
   film = each(
     Film { index: 1.47, media: Media { below: 1.33, angle: 30 } },
     Film { index: 2.4, media: Media { below: 1.5, angle: 60 } },

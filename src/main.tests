@@ -12,6 +12,7 @@ import ./model
 const dichroic = "--film 2.3 --layers 1.46:1.6x --repeat 8 --below 1.52"
 const two_gaps = "--film 1 --layers 1.5:1000,1:1x --above 1.5 --below 1.5 --angle 60"
 
+const too_many = "--layers and --repeat make more than 100 layers, counting the film"
 const too_thick = "index × thickness adds up to more than 20,000 nm over the stack's layers"
 const too_bright = "--exposure can't be above 10,000 in transmitted light"
 
@@ -34,6 +35,7 @@ table Refusal  | arguments: Str                   | message: Str {
   huge_index   | "--film 1e300"                   | "--film: is above 1,000,000"
   not_a_number | "--film nan"                     | "--film has to be a number, such as 0.5 or 1e-8"
   backwards    | "--film 1.3 --from 5 --to 4.999" | "--to is less than --from"
+  past_the_end | "--film 1.33 --from 1180.001"    | "--to is less than --from"
   negative     | "--film 1.3 --from -1"           | "--from: can't be negative"
   no_steps     | "--film 1.3 --steps 0"           | "--steps must be 1 to 1000000000"
   no_columns   | "--film 1.3 --columns 0"         | "--columns must be 1 to 1000000000"
@@ -59,13 +61,15 @@ fn with_tool(scene: fn()) {
 
 fn run_chart(arguments: Str) -> CommandResult { run_command("--out chart.ppm {arguments}") }
 
-// The request is accepted, and these are all of the table's rows, without their padding.
+// What a run that succeeds prints, given all of the table's rows without their padding.
+fn printed_table(rows: [Text]) -> CommandResult {
+  var stdout = "thickness_nm  colour\n"
+  for row in rows { stdout.add("{row.pad_start(21)}\n") }
+  CommandResult { stdout }
+}
+
 fn expect_table(arguments: Str, rows: [Text]) {
-  var expected = "thickness_nm  colour\n"
-  for row in rows { expected.add("{row.pad_start(21)}\n") }
-  with_tool(() => {
-    expect run_chart(arguments) == CommandResult { stdout: expected }
-  })
+  with_tool(() => { expect run_chart(arguments) == printed_table(rows) })
 }
 
 fn expect_refused(arguments: Str, message: Str) {
@@ -202,6 +206,7 @@ test "a repeated film is a thicker one, and is only brightened if that's asked f
 test "where no light gets through, the swatch is black at any accepted exposure" with scenarios {
   (coating, first, last) = each(
     ("--film 1.33", 0, 1180),
+    ("--film 1.33 --from 250 --to 250", 250, 250),
     ("--film 2.3 --layers 1.46:1.6x --repeat 3", 0, 1180),
     ("--film 1 --below 2 --from 1e5 --to 1e6", 100_000, 1_000_000),
   )
@@ -210,7 +215,27 @@ test "where no light gets through, the swatch is black at any accepted exposure"
   expect_table("{coating} {view} --steps 2", ["{first}.000  #000000", "{last}.000  #000000"])
 }
 
+test "a single film past the fade is grey in transmitted light" with scenarios {
+  expect_table("--film 2 --light transmitted --at 10000.001,1e6", [
+    "10000.001  #e7e7e7",
+    "1000000.000  #e7e7e7",
+  ])
+}
+
 // ---- Ranges and lists ----
+
+test "a range that's given only its start ends at 1,180 nm, and -o is --out" with scenarios {
+  with_tool(() => {
+    outcome = run_command("--film 1.47 --below 1.33 --angle 70 --from 1080 --steps 4 -o oil.ppm")
+    expect outcome == printed_table([
+      "1080.000  #dcf3f1",
+      "1113.333  #e7f1f1",
+      "1146.667  #f3eced",
+      "1180.000  #f9e8e9",
+    ])
+    expect read_file_bytes("oil.ppm") is not none
+  })
+}
 
 test "an index of exactly one, and a range with no length, are accepted" with scenarios {
   expect_table("--film 1 --from 7 --to 7 --steps 1", ["7.000  #000000"])
@@ -245,6 +270,12 @@ test "a list works for a stack in transmitted light" with scenarios {
 
 test "a second --at replaces the first" with scenarios {
   expect_table("--film 2.5 --layers 1.5:13000 --at 100,900 --at 200", ["200.000  #b26d82"])
+  expect_table("--film 1.33 --at 900 --at 410,3e2,120,410", [
+    "120.000  #fff8ce",
+    "300.000  #c4ffaf",
+    "410.000  #be25f6",
+    "410.000  #be25f6",
+  ])
 }
 
 test "a range's own list gives the same table and image as the range" with scenarios {
@@ -366,7 +397,6 @@ test "light in narrow lines is refused at any exposure past the limit" (
 // ---- The limits on a stack ----
 
 test "there may be 100 layers in all, and no more" with scenarios {
-  too_many = "--layers and --repeat make more than 100 layers, counting the film"
   expect_table("--film 1 --layers 1:1x --repeat 50 --steps 1", ["0.000  #000000"])
   expect_table("--film 1 --layers 1:0{",1:0".repeat(98)} --steps 1", ["0.000  #000000"])
   expect_refused("--film 2.3 --layers 1.46:1x --repeat 51 --to 10 --steps 2", too_many)
@@ -400,6 +430,7 @@ test "the limit on thickness is for the thickest swatch that's shown" with scena
   stack = "--film 2.5 --layers 1.5:13000 --from 200"
   expect_table("{stack} --steps 1", ["200.000  #b26d82"])
   expect_refused("{stack} --to 200.001 --steps 2", too_thick)
+  expect_refused(dichroic, too_thick)  // The default range takes it to 1,180 nm.
 }
 
 test "the limit on thickness is for the thickest that's listed, wherever it comes" with scenarios {
@@ -413,6 +444,21 @@ test "the limit on thickness is for the thickest that's listed, wherever it come
 test "a bad request is refused before anything is written" with scenarios {
   refusal = each(Refusal.all)
   expect_refused(refusal.arguments, refusal.message)
+}
+
+test "a refused request leaves no chart where there was none" with scenarios {
+  request = each("--film 0.999", "--film 1.33 --from 1180.001", dichroic)
+  with_tool(() => {
+    expect run_command("{request} --out new.ppm").exit_code == 2
+    expect read_file_bytes("new.ppm") is none
+  })
+}
+
+test "a refusal names the range first, then the stack, then the exposure" with scenarios {
+  request = "{dichroic} --light transmitted --exposure 1e5"
+  expect_refused("{request} --repeat 51 --from 2000", "--to is less than --from")
+  expect_refused("{request} --repeat 51", too_many)
+  expect_refused(request, too_thick)
 }
 
 test "a bad list of layers is refused before anything is written" with scenarios {
@@ -481,6 +527,7 @@ test "an image that can't be saved is an error, with no table" with scenarios {
     message = "thinfilm: \"missing/chart.ppm\": no such file or folder\n"
     expect run_command("--film 1.33 --steps 2 --out missing/chart.ppm")
       == CommandResult { exit_code: 1, stderr: message }
+    expect read_file_bytes("missing/chart.ppm") is none
   })
 }
 

@@ -2,13 +2,11 @@
 import codec
 import shading { Rgb, rgb, saturate }
 import ./cie { Xyz }
+import ./exposure { Exposure }
 import ./spectrum { Spectrum, longest_wavelength, shortest_wavelength }
 
 // An sRGB colour.
 pub data Colour { red: u8, green: u8, blue: u8 }
-
-// How many times brighter than life to show a colour. At 1, a perfect mirror is white.
-pub type Exposure = F64 where it > 0, "has to be above 0"
 
 // The luminance of a perfect mirror.
 const white_luminance = tristimulus(Spectrum.of(_ => 1)).y

@@ -4,18 +4,14 @@ import cli
 import io
 import ./chart
 import ./coating { Coating, Light, Repeat, most_layers }
-import ./colour { Exposure }
+import ./exposure { Exposure, default_exposure, is_exposure_allowed }
 import ./film { Film }
 import ./layers { Layer, LayerList }
 import ./optics { Media }
 import ./quantities { Angle, Index, Thickness }
-import ./swatches { Count, Selection, Swatch, Sweep, ThicknessList, default_exposure, table_text }
+import ./swatches { Count, Selection, Swatch, Sweep, ThicknessList, table_text }
 
 const default_range = Sweep { from: 0, to: 1180, steps: 60 }
-
-// An exposure multiplies the error along with the light. Transmitted light is worked out as what
-// isn't reflected, so when it's very dim, the error can be most of it.
-const most_transmitted_exposure: Exposure = 10_000
 
 // Saves a chart of a thin film's colour in daylight at each thickness, and prints it as a table.
 data Options {
@@ -80,7 +76,7 @@ fn Options.request(self) -> Request {
   }
 
   exposure = @exposure else default_exposure(coating, @light)
-  if @light == :transmitted and exposure > most_transmitted_exposure {
+  if not is_exposure_allowed(exposure, @light) {
     fail refusal("--exposure can't be above 10,000 in transmitted light")
   }
 

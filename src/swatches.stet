@@ -1,7 +1,7 @@
 // Chooses the thicknesses to show, and gives each its colour.
 import ./coating { Coating, Light }
-import ./colour { Colour, Exposure }
-import ./film { Film }
+import ./colour { Colour }
+import ./exposure { Exposure }
 import ./quantities { Nanometres, Thickness }
 
 // The upper limit only keeps an image's sizes from overflowing.
@@ -39,21 +39,6 @@ pub data Swatch { thickness: Thickness, colour: Colour }
 
 fn Swatch.of(thickness: Thickness, coating: Coating, light: Light, exposure: Exposure) -> Swatch {
   Swatch { thickness, colour: Colour.of(coating.spectrum(thickness, light), exposure) }
-}
-
-// Only a single film's reflection is dim enough to need brightening.
-pub fn default_exposure(coating: Coating, light: Light) -> Exposure {
-  claim if coating.layers.size > 0 or coating.repeat > 1 or light == :transmitted { result == 1 }
-
-  if coating.is_stack() or light == :transmitted { 1 } else { natural_exposure(coating.film) }
-}
-
-// Brightens a film until the most that it can reflect is white. The range of thicknesses plays no
-// part, so a thickness has the same colour in every chart of that film.
-fn natural_exposure(film: Film) -> Exposure {
-  // A film that matches both media reflects nothing, and its rounding errors mustn't be brightened.
-  faintest_peak = 1e-12
-  1 / max(film.peak_reflectance(), faintest_peak)
 }
 
 pub fn Selection.thickest(self) -> Thickness {

@@ -1,4 +1,6 @@
 import ./channels { expect_within_one_level }
+import ./exposure { default_exposure }
+import ./film { Film }
 import ./materials { RealFilm, whole }
 import ./model
 import ./optics { Media }
@@ -53,46 +55,46 @@ test "a list is shown from thinnest to thickest, with its repeats" {
     == [0, 20, 20.001, 300, 300, 300, 1000]
 }
 
-fn natural_colour(film: Film, thickness: Thickness) -> Colour {
-  Sweep { from: thickness, to: thickness, steps: 1 }.swatches(
-    Coating { film },
-    :reflected,
-    natural_exposure(film),
-  )[0].colour
+fn exposure_for(film: Film) -> Exposure { default_exposure(Coating { film }, :reflected) }
+
+fn brightened_colour(film: Film, thickness: Thickness) -> Colour {
+  Swatch.of(thickness, Coating { film }, :reflected, exposure_for(film)).colour
 }
 
 test "a soap film goes through Newton's colours" {
-  expect natural_colour(soap, 0).code() == "#000000"
-  expect natural_colour(soap, 100) is Colour { red: 235..=255, green: 235..=255, blue: 235..=255 }
+  expect brightened_colour(soap, 0).code() == "#000000"
+  expect brightened_colour(soap, 100)
+    is Colour { red: 235..=255, green: 235..=255, blue: 235..=255 }
 
-  purple = natural_colour(soap, 205)
+  purple = brightened_colour(soap, 205)
   expect purple.blue > purple.red > purple.green
-  blue = natural_colour(soap, 250)
+  blue = brightened_colour(soap, 250)
   expect blue.blue > blue.green > blue.red
-  yellow = natural_colour(soap, 325)
+  yellow = brightened_colour(soap, 325)
   expect min(yellow.red, yellow.green) > 2 * Int(yellow.blue)
 }
 
 test "a very faint film is brightened to white" {
   faint = Film { index: 1.0001 }
-  expect natural_colour(faint, 133) is Colour { red: 235..=255, green: 235..=255, blue: 235..=255 }
+  expect brightened_colour(faint, 133)
+    is Colour { red: 235..=255, green: 235..=255, blue: 235..=255 }
 }
 
 test "a film that matches both media is black" (index: Index, angle: Angle, thickness: Thickness) {
   film = Film { index, media: Media { above: index, below: index, angle } }
-  expect natural_colour(film, thickness).code() == "#000000"
+  expect brightened_colour(film, thickness).code() == "#000000"
 }
 
 test "a thick film fades to grey, with no jump and no false colours" {
   sweep = Sweep { from: 10_000, to: 210_000, steps: 400 }
-  for swatch in sweep.swatches(Coating { film: soap }, :reflected, natural_exposure(soap)) {
+  for swatch in sweep.swatches(Coating { film: soap }, :reflected, exposure_for(soap)) {
     expect swatch.colour is Colour { red: 188..=190, green: 188..=190, blue: 188..=190 }
   }
 }
 
 fn expect_true_reflection(film: Film, thickness: Thickness) {
-  expected = model.true_levels(film, F64(thickness.units) / 1000, natural_exposure(film))
-  expect_within_one_level(natural_colour(film, thickness), expected)
+  expected = model.true_levels(film, F64(thickness.units) / 1000, exposure_for(film))
+  expect_within_one_level(brightened_colour(film, thickness), expected)
 }
 
 test "a soap film has its true colour, from the first fringe until it's grey" {
@@ -127,13 +129,4 @@ type UpTo25Microns = Int where 0 <= it <= 25_000
 
 test "any film of real materials has its true colour" (real: RealFilm, thickness: UpTo25Microns) {
   expect_true_reflection(real.film(), whole(thickness))
-}
-
-test "the most that any film of real materials reflects is brightened to white" (real: RealFilm) {
-  film = real.film()
-
-  // It reflects nothing, and stays black.
-  if film.media.above == film.index == film.media.below { return }
-
-  expect (model.most_reflected(film) * natural_exposure(film)).is_near(1, 1e-5)
 }

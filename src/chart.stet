@@ -2,7 +2,8 @@
 import ./colour { Colour }
 import ./grid { Grid }
 import ./ppm
-import ./swatches { Count, Swatch }
+import ./quantities { Count }
+import ./swatches { Swatch }
 
 // These are neutral, so that they don't tint how the swatches look.
 const background = Colour { red: 24, green: 24, blue: 24 }

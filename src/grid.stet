@@ -1,5 +1,5 @@
 // Where each swatch goes in the image. Lengths are in pixels, from the top left corner.
-import ./swatches { Count }
+import ./quantities { Count }
 
 // The space between two swatches, and around the edge of the image.
 const gap = 8

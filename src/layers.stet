@@ -1,5 +1,5 @@
 // The layers that go behind the film.
-import ./quantities { Index, Length, Nanometres, Thickness, to_float }
+import ./quantities { Index, Length, Thickness, parse_thickness, to_float }
 
 pub type Factor = Decimal(3)
 pub type Multiple = Factor where it >= 0
@@ -42,7 +42,7 @@ fn parse_depth(text: Str) -> Depth? {
   if text.strip_suffix("x") is some(multiple) {
     :times_film(try Multiple.of(try Factor.read(multiple)))
   } else {
-    :fixed(try Thickness.of(try Nanometres.read(text)))
+    :fixed(try parse_thickness(text))
   }
 }
 

@@ -4,12 +4,13 @@ import cli
 import io
 import ./chart
 import ./coating { Coating, Light, Repeat, most_layers }
+import ./colour_table { table_text }
 import ./exposure { Exposure, default_exposure, is_exposure_allowed }
 import ./film { Film }
 import ./layers { Layer, LayerList }
 import ./optics { Media }
-import ./quantities { Angle, Index, Thickness }
-import ./swatches { Count, Selection, Swatch, Sweep, ThicknessList, table_text }
+import ./quantities { Angle, Count, Index, Thickness }
+import ./swatches { Selection, Swatch, Sweep, ThicknessList }
 
 const default_range = Sweep { from: 0, to: 1180, steps: 60 }
 

@@ -2,10 +2,7 @@
 import ./coating { Coating, Light }
 import ./colour { Colour }
 import ./exposure { Exposure }
-import ./quantities { Nanometres, Thickness }
-
-// The upper limit only keeps an image's sizes from overflowing.
-pub type Count = Int where 1 <= it <= 1_000_000_000
+import ./quantities { Count, Nanometres, Thickness, parse_thickness }
 
 // Evenly spaced thicknesses that include both ends. A single step has only the start.
 pub data Sweep { from: Thickness, to: Thickness, steps: Count } where from <= to
@@ -19,9 +16,7 @@ pub ThicknessList is FromText {
 
   fn read(text: Str) -> ThicknessList? {
     var thicknesses = List<Thickness>()
-    for item in text.split(',') {
-      thicknesses.push(try Thickness.of(try Nanometres.read(item)))
-    }
+    for item in text.split(',') { thicknesses.push(try parse_thickness(item)) }
 
     if Count.of(thicknesses.size) is none { return none }
     ThicknessList { thicknesses }
@@ -149,20 +144,4 @@ pub proof fn lists_match_ranges(
       if listed.thickness == ranged.thickness { listed.colour == ranged.colour }
     }
   }
-}
-
-// A heading, and then a line for each swatch.
-pub fn table_text(swatches: [Swatch]) -> Text {
-  claim result == "thickness_nm  colour\n" + swatches.flat_map(swatch => swatch.line())
-
-  var text = "thickness_nm  colour\n"
-  for swatch in swatches {
-    text.add("{swatch.thickness.text().pad_start(12)}  {swatch.colour.code()}\n")
-  }
-
-  text
-}
-
-spec fn Swatch.line(self) -> [u8] {
-  @thickness.text().pad_start(12) + "  " + @colour.code() + "\n"
 }

@@ -10,9 +10,10 @@ import ./film { Film }
 import ./layers { Layer, LayerList }
 import ./optics { Media }
 import ./quantities { Angle, Count, Index, Thickness }
-import ./swatches { Selection, Swatch, Sweep, ThicknessList }
+import ./selection { Selection, ThicknessList, ThicknessRange }
+import ./swatches { Swatch, make_swatches }
 
-const default_range = Sweep { from: 0, to: 1180, steps: 60 }
+const default_range = ThicknessRange { from: 0, to: 1180, steps: 60 }
 
 // Saves a chart of a thin film's colour in daylight at each thickness, and prints it as a table.
 data Options {
@@ -94,7 +95,7 @@ fn Options.selection(self) -> Selection {
   from = @from else default_range.from
   to = @to else default_range.to
   if to < from { fail refusal("--to is less than --from") }
-  :range(Sweep { from, to, steps: @steps else default_range.steps })
+  :range(ThicknessRange { from, to, steps: @steps else default_range.steps })
 }
 
 fn Options.coating(self) -> Coating {
@@ -112,7 +113,7 @@ claim before io.save_with(_, _, _) { is_request_valid() }
 claim before io.write_stdout(_) { is_request_valid() }
 
 // Wherever the exposure comes from, transmitted light is never brightened more than 10,000 times.
-claim before Selection.swatches(_, _, light, exposure) { light == :reflected or exposure <= 10_000 }
+claim before make_swatches(_, _, light, exposure) { light == :reflected or exposure <= 10_000 }
 
 // There's no other way to save or print, apart from --help.
 claim never uses files except [io.save_with]
@@ -158,16 +159,16 @@ spec fn is_requested(request: Request, options: Options) -> Bool {
 spec fn is_selected(selection: Selection, options: Options) -> Bool {
   match selection {
     :list(list) => options.at == list
-    :range(sweep) => options.at is none
-      and sweep.from == (options.from else 0)
-      and sweep.to == (options.to else 1180)
-      and sweep.steps == (options.steps else 60)
+    :range(range) => options.at is none
+      and range.from == (options.from else 0)
+      and range.to == (options.to else 1180)
+      and range.steps == (options.steps else 60)
   }
 }
 
 // The swatches were made for the request's thicknesses, coating, light and exposure.
 spec fn are_made_for(swatches: [Swatch], request: Request) -> Bool {
-  any Selection.swatches(selection, coating, light, exposure) returned made {
+  any make_swatches(selection, coating, light, exposure) returned made {
     made == swatches
       and selection == request.selection
       and coating == request.coating
@@ -178,7 +179,7 @@ spec fn are_made_for(swatches: [Swatch], request: Request) -> Bool {
 
 fn run(request: Request) {
   // The image and the table show the same swatches.
-  claim Selection.swatches.calls.size == 1
+  claim make_swatches.calls.size == 1
   claim before chart.write(swatches, columns, size, _) {
     are_made_for(swatches, request) and columns == request.columns and size == request.size
   }
@@ -198,7 +199,7 @@ fn run(request: Request) {
   // It succeeds if both have been written, and only then.
   claim succeeds == (io.save_with returned _ and io.write_stdout returned _)
 
-  swatches = request.selection.swatches(request.coating, request.light, request.exposure)
+  swatches = make_swatches(request.selection, request.coating, request.light, request.exposure)
   io.save_with(request.out.path(), add => chart.write(swatches, request.columns, request.size, add))
   io.write_stdout(table_text(swatches))
 }

@@ -1,34 +1,9 @@
-// Chooses the thicknesses to show, and gives each its colour.
+// Gives each selected thickness its colour, from the thinnest to the thickest.
 import ./coating { Coating, Light }
 import ./colour { Colour }
 import ./exposure { Exposure }
-import ./quantities { Count, Nanometres, Thickness, parse_thickness }
-
-// Evenly spaced thicknesses that include both ends. A single step has only the start.
-pub data Sweep { from: Thickness, to: Thickness, steps: Count } where from <= to
-
-// Thicknesses in the order that they're written on the command line, such as 0,100,300,1500.25.
-pub data ThicknessList { thicknesses: List<Thickness> } where Count.of(thicknesses.size) is not none
-
-pub ThicknessList is FromText {
-  misfit = "must be like 0,100,1500.25, "
-    + "with each thickness at least 0 and given to at most 3 decimal places"
-
-  fn read(text: Str) -> ThicknessList? {
-    var thicknesses = List<Thickness>()
-    for item in text.split(',') { thicknesses.push(try parse_thickness(item)) }
-
-    if Count.of(thicknesses.size) is none { return none }
-    ThicknessList { thicknesses }
-  }
-}
-
-pub ThicknessList is Shown {
-  fn text(self) -> Text { @thicknesses.map(thickness => thickness.text()).join(",") }
-}
-
-// The thicknesses that a chart shows.
-pub type Selection = range(Sweep) | list(ThicknessList)
+import ./quantities { Thickness }
+import ./selection { Selection, ThicknessList, ThicknessRange }
 
 pub data Swatch { thickness: Thickness, colour: Colour }
 
@@ -36,56 +11,49 @@ fn Swatch.of(thickness: Thickness, coating: Coating, light: Light, exposure: Exp
   Swatch { thickness, colour: Colour.of(coating.spectrum(thickness, light), exposure) }
 }
 
-pub fn Selection.thickest(self) -> Thickness {
-  claim never panics
-
-  match self {
-    :range(sweep) => sweep.thickest()
-    :list(list) => list.thicknesses.max() else panic("a list is never empty")
-  }
-}
-
-pub fn Selection.swatches(
-  self,
+pub fn make_swatches(
+  selection: Selection,
   coating: Coating,
   light: Light,
   exposure: Exposure,
 ) -> List<Swatch> {
-  claim match self {
-    :range(sweep) => result == sweep.swatches(coating, light, exposure)
-    :list(list) => result == list.swatches(coating, light, exposure)
+  claim match selection {
+    :range(range) => result == range_swatches(range, coating, light, exposure)
+    :list(list) => result == list_swatches(list, coating, light, exposure)
   }
 
   // A stack's limit is tested at `thickest`, which is shown, and is as thick as any that's shown.
-  claim result[result.size - 1].thickness == @thickest()
-  claim every swatch in result { swatch.thickness <= @thickest() }
+  claim result[result.size - 1].thickness == selection.thickest()
+  claim every swatch in result { swatch.thickness <= selection.thickest() }
 
-  match self {
-    :range(sweep) => sweep.swatches(coating, light, exposure)
-    :list(list) => list.swatches(coating, light, exposure)
+  match selection {
+    :range(range) => range_swatches(range, coating, light, exposure)
+    :list(list) => list_swatches(list, coating, light, exposure)
   }
 }
 
-fn Sweep.thickest(self) -> Thickness {
-  if @steps == 1 { @from } else { @to }
-}
-
-pub fn Sweep.swatches(self, coating: Coating, light: Light, exposure: Exposure) -> List<Swatch> {
-  claim result.size == @steps
-  claim result[0].thickness == @from
-  claim if @steps > 1 { result[@steps - 1].thickness == @to }
-  claim every step in 1..@steps { result[step - 1].thickness <= result[step].thickness }
-  claim result[@steps - 1].thickness == @thickest()
+fn range_swatches(
+  range: ThicknessRange,
+  coating: Coating,
+  light: Light,
+  exposure: Exposure,
+) -> List<Swatch> {
+  claim result.size == range.steps
+  claim result[0].thickness == range.from
+  claim if range.steps > 1 { result[range.steps - 1].thickness == range.to }
+  claim every step in 1..range.steps { result[step - 1].thickness <= result[step].thickness }
+  claim result[range.steps - 1].thickness == range.thickest()
 
   // No thickness is repeated, if the range has room for every step.
-  claim if @to.units - @from.units >= @steps - 1 {
-    every step in 1..@steps { result[step - 1].thickness < result[step].thickness }
+  claim if range.to.units - range.from.units >= range.steps - 1 {
+    every step in 1..range.steps { result[step - 1].thickness < result[step].thickness }
   }
 
   // The steps are even: each is within half a thousandth of a nanometre of its exact place.
   claim every step, swatch in result {
-    exact = step * (@to.units - @from.units)
-    2 * ((swatch.thickness.units - @from.units) * (@steps - 1) - exact).abs() <= @steps - 1
+    exact = step * (range.to.units - range.from.units)
+    2 * ((swatch.thickness.units - range.from.units) * (range.steps - 1) - exact).abs()
+      <= range.steps - 1
   }
 
   // Each swatch has the colour of its own thickness.
@@ -93,34 +61,23 @@ pub fn Sweep.swatches(self, coating: Coating, light: Light, exposure: Exposure) 
     swatch.colour == Colour.of(coating.spectrum(swatch.thickness, light), exposure)
   }
 
-  List.filled_by(@steps, step => Swatch.of(@thickness_at(step), coating, light, exposure))
-}
-
-// Rounds to the nearest thousandth of a nanometre, so the table shows the very thickness that's
-// used.
-fn Sweep.thickness_at(self, step: Int) -> Thickness {
-  require 0 <= step < @steps
-
-  if @steps == 1 { return @from }
-  intervals = @steps - 1
-  offset = (i128(@to.units - @from.units) * step + intervals / 2) / intervals
-  Nanometres.units(@from.units + Int(offset))
+  List.filled_by(range.steps, step => Swatch.of(range.thickness_at(step), coating, light, exposure))
 }
 
 // A chart always runs from the thinnest film to the thickest, so the list is sorted.
-pub fn ThicknessList.swatches(
-  self,
+fn list_swatches(
+  list: ThicknessList,
   coating: Coating,
   light: Light,
   exposure: Exposure,
 ) -> List<Swatch> {
-  claim result.size == @thicknesses.size
+  claim result.size == list.thicknesses.size
   claim every at in 1..result.size { result[at - 1].thickness <= result[at].thickness }
 
   // Each thickness is shown as many times as it's listed, so one that isn't listed isn't shown.
   claim every thickness: Thickness {
     result.count(swatch => swatch.thickness == thickness)
-      == @thicknesses.count(listed => listed == thickness)
+      == list.thicknesses.count(listed => listed == thickness)
   }
 
   // Each swatch has the colour of its own thickness.
@@ -128,19 +85,19 @@ pub fn ThicknessList.swatches(
     swatch.colour == Colour.of(coating.spectrum(swatch.thickness, light), exposure)
   }
 
-  @thicknesses.sorted().map(thickness => Swatch.of(thickness, coating, light, exposure))
+  list.thicknesses.sorted().map(thickness => Swatch.of(thickness, coating, light, exposure))
 }
 
 // A thickness has the same colour in any list as in any range.
 pub proof fn lists_match_ranges(
   list: ThicknessList,
-  sweep: Sweep,
+  range: ThicknessRange,
   coating: Coating,
   light: Light,
   exposure: Exposure,
 ) {
-  claim every listed in list.swatches(coating, light, exposure) {
-    every ranged in sweep.swatches(coating, light, exposure) {
+  claim every listed in list_swatches(list, coating, light, exposure) {
+    every ranged in range_swatches(range, coating, light, exposure) {
       if listed.thickness == ranged.thickness { listed.colour == ranged.colour }
     }
   }

@@ -4,54 +4,30 @@ import ./film { Film }
 import ./materials { RealFilm, whole }
 import ./model
 import ./optics { Media }
-import ./quantities { Angle, Index }
+import ./quantities { Angle, Index, Nanometres }
 
 const soap = Film { index: 1.33 }
 
-fn thicknesses(sweep: Sweep) -> List<Thickness> {
-  sweep.swatches(Coating { film: soap }, :reflected, 1).map(swatch => swatch.thickness)
+fn thicknesses(range: ThicknessRange) -> List<Thickness> {
+  range_swatches(range, Coating { film: soap }, :reflected, 1).map(swatch => swatch.thickness)
 }
 
 test "steps are evenly spaced, and include both ends" {
-  expect thicknesses(Sweep { from: 100, to: 400, steps: 4 }) == [100, 200, 300, 400]
-  expect thicknesses(Sweep { from: 0, to: 1, steps: 4 }) == [0, 0.333, 0.667, 1]
+  expect thicknesses(ThicknessRange { from: 100, to: 400, steps: 4 }) == [100, 200, 300, 400]
+  expect thicknesses(ThicknessRange { from: 0, to: 1, steps: 4 }) == [0, 0.333, 0.667, 1]
 }
 
 test "a single step shows the start of the range" {
-  expect thicknesses(Sweep { from: 100, to: 400, steps: 1 }) == [100]
+  expect thicknesses(ThicknessRange { from: 100, to: 400, steps: 1 }) == [100]
 }
 
 test "a range with no length still has every step" {
-  expect thicknesses(Sweep { from: 5, to: 5, steps: 3 }) == [5, 5, 5]
-}
-
-test "the longest range with the most steps doesn't overflow" {
-  sweep = Sweep { from: 0, to: Nanometres.units(Int.max_value()), steps: 1_000_000_000 }
-  expect sweep.thickness_at(999_999_999) == sweep.to
-}
-
-test "a list of thicknesses is read as it's written, and each entry as --from is" {
-  expect ThicknessList.read("0") == ThicknessList { thicknesses: [0] }
-  expect ThicknessList.read("1500.25,0.001,1e2,1.5000,100")
-    == ThicknessList { thicknesses: [1500.25, 0.001, 100, 1.5, 100] }
-}
-
-test "a list of thicknesses isn't read if any entry is empty, malformed or out of range" {
-  entry = each("", " 5", "5 ", "5;6", "5x", "5nm", "nan", "inf", "-0.001", "0.0001", "1e30")
-  expect ThicknessList.read(each("{entry}", "{entry},5", "5,{entry}", "5,{entry},6")) is none
-}
-
-test "any list of thicknesses reads back as it's written" (
-  first: Thickness,
-  rest: List<Thickness>,
-) {
-  list = ThicknessList { thicknesses: [first] + rest }
-  expect ThicknessList.read("{list}") == list
+  expect thicknesses(ThicknessRange { from: 5, to: 5, steps: 3 }) == [5, 5, 5]
 }
 
 test "a list is shown from thinnest to thickest, with its repeats" {
   list = ThicknessList { thicknesses: [300, 20, 1000, 0, 300, 20.001, 300] }
-  expect list.swatches(Coating { film: soap }, :reflected, 1).map(swatch => swatch.thickness)
+  expect list_swatches(list, Coating { film: soap }, :reflected, 1).map(swatch => swatch.thickness)
     == [0, 20, 20.001, 300, 300, 300, 1000]
 }
 
@@ -86,8 +62,8 @@ test "a film that matches both media is black" (index: Index, angle: Angle, thic
 }
 
 test "a thick film fades to grey, with no jump and no false colours" {
-  sweep = Sweep { from: 10_000, to: 210_000, steps: 400 }
-  for swatch in sweep.swatches(Coating { film: soap }, :reflected, exposure_for(soap)) {
+  range = ThicknessRange { from: 10_000, to: 210_000, steps: 400 }
+  for swatch in range_swatches(range, Coating { film: soap }, :reflected, exposure_for(soap)) {
     expect swatch.colour is Colour { red: 188..=190, green: 188..=190, blue: 188..=190 }
   }
 }

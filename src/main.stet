@@ -66,6 +66,7 @@ data Request {
 // Each option has been checked by itself. This refuses those that don't make sense together.
 fn Options.request(self) -> Request {
   claim if succeeds { are_valid(self) and is_requested(result, self) }
+  claim if succeeds { not result.coating.is_too_thick(result.selection.thickest()) }
 
   selection = @selection()
   coating = @coating()
@@ -114,6 +115,11 @@ claim before io.write_stdout(_) { is_request_valid() }
 
 // Wherever the exposure comes from, transmitted light is never brightened more than 10,000 times.
 claim before make_swatches(_, _, light, exposure) { light == :reflected or exposure <= 10_000 }
+
+// The stack that's drawn, at the thicknesses that are drawn, is within the limit.
+claim before make_swatches(selection, coating, _, _) {
+  not coating.is_too_thick(selection.thickest())
+}
 
 // There's no other way to save or print, apart from --help.
 claim never uses files except [io.save_with]

@@ -45,7 +45,8 @@ pub fn Film.is_too_thick_for_colour(self, thickness: Thickness) -> Bool {
   @normal_squared() > 0 and @path_difference(thickness) > longest_coloured_path
 }
 
-fn Film.normal_squared(self) -> NormalSquared { @media.normal_squared(@index) }
+// Unless this is inlined, the same cosine is worked out several more times for each swatch.
+inline fn Film.normal_squared(self) -> NormalSquared { @media.normal_squared(@index) }
 
 // Light from the far face travels 2 d n cos θ further than light from the near one.
 fn Film.path_difference(self, thickness: Thickness) -> F64 {

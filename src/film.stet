@@ -42,17 +42,14 @@ pub fn Film.spectrum(self, thickness: Thickness) -> Spectrum {
 }
 
 pub fn Film.is_too_thick_for_colour(self, thickness: Thickness) -> Bool {
-  @normal_squared() > 0 and @path_difference(thickness) > longest_coloured_path
+  @media.normal_squared(@index) > 0 and @path_difference(thickness) > longest_coloured_path
 }
-
-// Unless this is inlined, the same cosine is worked out several more times for each swatch.
-inline fn Film.normal_squared(self) -> NormalSquared { @media.normal_squared(@index) }
 
 // Light from the far face travels 2 d n cos θ further than light from the near one.
 fn Film.path_difference(self, thickness: Thickness) -> F64 {
-  require @normal_squared() > 0
+  require @media.normal_squared(@index) > 0
 
-  2 * to_float(thickness) * @normal_squared().sqrt()
+  2 * to_float(thickness) * @media.normal_squared(@index).sqrt()
 }
 
 // Most films need one sample. But one that reflects nearly everything, as at a grazing angle, has
@@ -60,7 +57,7 @@ fn Film.path_difference(self, thickness: Thickness) -> F64 {
 // They're narrower the longer the path is, and the less light gets through.
 fn Film.samples_per_nanometre(self, thickness: Thickness) -> Samples {
   // There are no fringes if no ray enters the film, or none leaves it.
-  if @normal_squared() <= 0 or @media.normal_squared(@media.below) <= 0 { return 1 }
+  if @media.normal_squared(@index) <= 0 or @media.normal_squared(@media.below) <= 0 { return 1 }
 
   // The s polarisation has the narrowest lines. The two lengths were found by trial, to keep a
   // colour within one level of a finely sampled model's. A film that's almost a mirror can still be
@@ -71,18 +68,18 @@ fn Film.samples_per_nanometre(self, thickness: Thickness) -> Samples {
 }
 
 fn Film.average_reflectance(self) -> Reflectance {
-  require @normal_squared() > 0
+  require @media.normal_squared(@index) > 0
 
   unpolarised(@polarised_average(:s), @polarised_average(:p))
 }
 
 // Over a whole fringe, the light that gets through is the geometric mean of its two extremes.
 fn Film.polarised_average(self, polarisation: Polarisation) -> Reflectance {
-  require @normal_squared() > 0
+  require @media.normal_squared(@index) > 0
 
   faces = @faces(polarisation)
-  half_wave = faces.reflectance(crossing_at_swing(@normal_squared(), swing: 0))
-  quarter_wave = faces.reflectance(crossing_at_swing(@normal_squared(), swing: 1))
+  half_wave = faces.reflectance(crossing_at_swing(@media.normal_squared(@index), swing: 0))
+  quarter_wave = faces.reflectance(crossing_at_swing(@media.normal_squared(@index), swing: 1))
   1 - ((1 - half_wave) * (1 - quarter_wave)).sqrt()
 }
 
@@ -91,7 +88,7 @@ pub fn Film.peak_reflectance(self) -> Reflectance {
   claim never panics except [checked_ratio]
 
   // At or past its critical angle, a thick enough film reflects everything.
-  if @normal_squared() <= 0 { return 1 }
+  if @media.normal_squared(@index) <= 0 { return 1 }
 
   // One polarisation may brighten as the other dims, so the peak can be anywhere in a fringe. But
   // each is concave in the swing, so their mean has one peak, and ever smaller steps climb to it.
@@ -109,7 +106,7 @@ pub fn Film.peak_reflectance(self) -> Reflectance {
 }
 
 fn Film.tilted(self) -> TiltedFilm {
-  TiltedFilm { normal_squared: @normal_squared(), s: @faces(:s), p: @faces(:p) }
+  TiltedFilm { normal_squared: @media.normal_squared(@index), s: @faces(:s), p: @faces(:p) }
 }
 
 fn Film.faces(self, polarisation: Polarisation) -> Faces {
@@ -126,7 +123,7 @@ fn Film.faces(self, polarisation: Polarisation) -> Faces {
   prove 0 <= above <= 2e6 and 0 <= below <= 2e6 and 1 <= weight <= 2e12
   Faces {
     contrast: above - below,
-    mismatch: above * below * weight - @normal_squared() / weight,
+    mismatch: above * below * weight - @media.normal_squared(@index) / weight,
     coupling: 4 * above * below,
   }
 }
